@@ -1,0 +1,24 @@
+# Notes
+
+## Open questions
+- **Does "a rollup at any prefix" include one that isn't listed?** We assume so. That, and adding a
+  prefix after the records are in, needs a total for each address, so memory grows with the number
+  of distinct addresses (but not with the number of records).
+- **Is ::ffff:10.0.0.1 an IPv4 address?** We assume so, since some collectors write IPv4 that way.
+  It's counted as 10.0.0.1, and ::ffff:10.0.0.0/104 is 10.0.0.0/8. No IPv6 prefix, not even ::/0,
+  gets IPv4 traffic.
+- **Source or destination?** A record has one address, and whoever exports it chooses which. To bill
+  both directions, make a rollup for each.
+
+## Rules that must always hold
+1. No byte is billed twice or to the wrong block. A record's bytes go to the longest listed prefix
+   that contains its address, or to the unmatched bucket if there's none.
+2. A prefix's rollup is its direct bytes plus its immediate children's rollups, so no child ever
+   exceeds its parent.
+3. No byte is lost. The top-level rollups plus the unmatched bucket equal the total of the input.
+4. Withdrawing a prefix moves its direct bytes to its nearest remaining ancestor, or to the
+   unmatched bucket, and changes no other rollup.
+5. The same records and the same list give the same answers, whatever order they came in, and
+   whatever was added or withdrawn on the way.
+6. Trimming the tree hides no bytes. The lines under a line add up to it.
+7. Input that can't be counted is refused, and is never skipped or counted in part.
