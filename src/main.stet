@@ -1,0 +1,5 @@
+must be proved
+
+import ./prefixes
+
+fn main() {}

@@ -1,0 +1,112 @@
+// IPv4 and IPv6 addresses and prefixes, as exact 128-bit numbers.
+
+pub module
+
+part proofs/prefixes
+
+import addr
+import u128 { U128 }
+
+pub table Family | width: Bits {
+  v4             | 32
+  v6             | 128
+}
+
+pub type Bits = u8 where it <= 128
+
+pub type Address { pub readonly family: Family, pub readonly number: U128 }
+  claim @number <= low_bits(@family.width)
+
+// The addresses of one family from `first` to `last`, which share their first `length` bits.
+pub type Prefix {
+  pub readonly family: Family,
+  pub readonly length: Bits,
+  pub readonly first: U128,
+  pub readonly last: U128,
+}
+  claim @length <= @family.width and @first <= @last <= low_bits(@family.width)
+  claim is_block(@first.value(), @last.value(), @family.width - @length)
+
+// Whether `first` to `last` are all the numbers that differ only in their low `host_bits` bits.
+spec fn is_block(first: Int, last: Int, host_bits: Int) -> Bool {
+  opaque
+  host_bits >= 0 and first % (1 << host_bits) == 0 and last == first + (1 << host_bits) - 1
+}
+
+// Returns the mask whose low `count` bits are set.
+inline fn low_bits(count: Int) -> U128 {
+  require 0 <= count <= 128
+  claim result.value() == (1 << count) - 1 by { cases count }
+
+  u128.max_value.shr(128 - count)
+}
+
+// An IPv4-mapped address, such as ::ffff:10.0.0.1, becomes the IPv4 address that it stands for.
+pub fn Address.of(address: addr.Addr) -> Address {
+  match address.unmapped() {
+    :v4(low) => Address { family: :v4, number: U128 { low } }
+    :v6(high, low) => Address { family: :v6, number: U128 { high, low } }
+  }
+}
+
+pub fn Address.parse(text: [u8]) -> Address? { Address.of(try addr.parse(text)) }
+
+// Returns the prefix of this length that contains the address, or none if its family has no such
+// length.
+pub fn Address.prefix(self, length: Int) -> Prefix? {
+  claim (result is not none) == (0 <= length <= @family.width)
+  claim if result is some(prefix) { prefix.length == length and prefix.contains(self) }
+
+  if not (0 <= length <= @family.width) { return none }
+  (first, last) = block_around(@number, @family.width - length)
+  Prefix { family: @family, length: Bits(length), first, last }
+}
+
+// Returns the number with its low `host_bits` bits cleared, and with them set.
+fn block_around(number: U128, host_bits: Int) -> (U128, U128) {
+  require 0 <= host_bits <= 128
+  claim result.0 <= number <= result.1
+  claim is_block(result.0.value(), result.1.value(), host_bits) by { cases host_bits }
+  claim if host_bits <= 32 and number <= low_bits(32) { result.1 <= low_bits(32) }
+
+  mask = low_bits(host_bits)
+  (number.bit_and(mask.bit_not()), number.bit_or(mask))
+}
+
+// Reads a prefix such as 10.0.0.0/8 or 2001:db8::/32. A bare address is a prefix of that one
+// address. 10.1.0.0/8 is refused, since rounding a mistyped length could bill for far more than was
+// meant.
+pub fn Prefix.parse(text: [u8]) -> Prefix? {
+  network = try addr.parse_net(text)
+  first = Address.of(network.first)
+
+  // A mapped prefix becomes an IPv4 one, and keeps the number of bits that are left for hosts.
+  written_width = if network.first is :v4(_) { Family.v4.width } else { Family.v6.width }
+  first.prefix(Int(network.prefix_length) - written_width + first.family.width)
+}
+
+pub inline fn Prefix.contains(self, address: Address) -> Bool {
+  @family == address.family and @first <= address.number <= @last
+}
+
+// Whether every address of `other` is in this prefix. A prefix covers itself.
+pub inline fn Prefix.covers(self, other: Prefix) -> Bool {
+  @family == other.family and @first <= other.first and other.last <= @last
+}
+
+Address is Shown {
+  fn text(self) -> Text { address_text(@family, @number) }
+}
+
+pub Prefix is Shown {
+  fn text(self) -> Text { "{address_text(@family, @first)}/{@length}" }
+}
+
+fn address_text(family: Family, number: U128) -> Text {
+  address: addr.Addr = match family {
+    :v4 => :v4(u32(number.low))
+    :v6 => :v6(number.high, number.low)
+  }
+
+  "{address}"
+}

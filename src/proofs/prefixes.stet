@@ -1,0 +1,73 @@
+// Why prefixes form a tree: two of them are nested or apart, and never partly overlap.
+
+part of prefixes
+
+// Two prefixes that share an address are nested, and the longer one is inside.
+pub proof fn longer_is_inside(outer: Prefix, inner: Prefix, address: Address) {
+  require outer.contains(address), inner.contains(address), outer.length <= inner.length
+
+  claim outer.covers(inner)
+  claim (outer == inner) == (outer.length == inner.length)
+
+  blocks_nest(
+    outer.first.value(),
+    outer.last.value(),
+    outer.family.width - outer.length,
+    inner.first.value(),
+    inner.last.value(),
+    inner.family.width - inner.length,
+  )
+}
+
+// A block that overlaps one of its own size is that block. If it overlaps a larger one, it lies in
+// one half of it.
+proof fn blocks_nest(
+  first: Int,
+  last: Int,
+  bits: Int,
+  inner_first: Int,
+  inner_last: Int,
+  inner_bits: Int,
+) {
+  require is_block(first, last, bits), is_block(inner_first, inner_last, inner_bits)
+  require 0 <= first <= inner_last, 0 <= inner_first <= last, inner_bits <= bits
+
+  claim first <= inner_first and inner_last <= last
+  claim (first == inner_first and last == inner_last) == (bits == inner_bits)
+  claim if inner_bits < bits {
+    inner_last <= (first + last) / 2 or inner_first > (first + last) / 2
+  }
+
+  unfold is_block(first, last, bits)
+  unfold is_block(inner_first, inner_last, inner_bits)
+  if inner_bits == bits {
+    multiples_are_apart(first, inner_first, 1 << bits)
+  } else {
+    spec size = 1 << inner_bits
+    spec half = 1 << (bits - 1)
+    spec ratio = 1 << (bits - 1 - inner_bits)
+    shift_of_sum(bits - 1, 1)
+    shift_of_sum(bits - 1 - inner_bits, inner_bits)
+    spec halves = 2 * (first / (1 << bits))
+    prove first == halves * half
+    prove first == (halves * ratio) * size
+    prove first + half == (halves * ratio + ratio) * size
+    prove last + 1 == (halves * ratio + 2 * ratio) * size
+    is_multiple(first, halves * ratio, size)
+    is_multiple(first + half, halves * ratio + ratio, size)
+    is_multiple(last + 1, halves * ratio + 2 * ratio, size)
+    multiples_are_apart(first, inner_first, size)
+    multiples_are_apart(first + half, inner_first, size)
+    multiples_are_apart(last + 1, inner_first, size)
+  }
+}
+
+proof fn is_multiple(number: Int, times: Int, size: Int) {
+  require number >= 0, size > 0, number == times * size
+  claim number % size == 0
+}
+
+proof fn multiples_are_apart(a: Int, b: Int, size: Int) {
+  require a >= 0, b >= 0, size > 0, a % size == 0, b % size == 0
+  claim a == b or a + size <= b or b + size <= a
+}
