@@ -1,5 +1,5 @@
 must be proved
 
-import ./prefixes
+import ./trie
 
 fn main() {}

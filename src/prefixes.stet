@@ -94,6 +94,59 @@ pub inline fn Prefix.covers(self, other: Prefix) -> Bool {
   @family == other.family and @first <= other.first and other.last <= @last
 }
 
+// Whether `other` is inside this prefix, and smaller.
+pub inline fn Prefix.surrounds(self, other: Prefix) -> Bool { @covers(other) and self != other }
+
+internal type Half = lower | upper
+
+// Returns the half of this prefix that one of its numbers is in.
+internal inline fn Prefix.half_of(self, number: U128) -> Half {
+  claim (result == :lower) == (number.value() <= @middle())
+
+  if number <= @first.wrapping_add(@last.wrapping_sub(@first).shr(1)) { :lower } else { :upper }
+}
+
+// The last number in the lower half.
+internal spec fn Prefix.middle(self) -> Int { (@first.value() + @last.value()) / 2 }
+
+// Whether `other` is smaller than this prefix, and all in this half of it.
+internal spec fn Prefix.holds(self, half: Half, other: Prefix) -> Bool {
+  @surrounds(other) and match half {
+    :lower => other.last.value() <= @middle()
+    :upper => other.first.value() > @middle()
+  }
+}
+
+// Returns the smallest prefix that covers both this one and `other`.
+internal fn Prefix.widened_to(self, other: Prefix) -> Prefix {
+  require @family == other.family
+  claim result.covers(self) and result.covers(other)
+  claim every outer: Prefix, half: Half {
+    if outer.holds(half, self) and outer.holds(half, other) { outer.holds(half, result) }
+  }
+
+  var wider = self
+  while not wider.covers(other) {
+    invariant wider.covers(self)
+    invariant every outer: Prefix, half: Half {
+      if outer.holds(half, self) and outer.holds(half, other) { outer.holds(half, wider) }
+    }
+
+    start = Address { family: @family, number: wider.first }
+    next = start.prefix(Int(wider.length) - 1) else panic("a /0 covers its whole family")
+    proof longer_is_inside(next, wider, start)
+    prove every outer: Prefix, half: Half {
+      if outer.holds(half, wider) and outer.holds(half, other) { outer.holds(half, next) }
+    } by {
+      parent_stays_in_half(outer, half, wider, next, other)
+    }
+
+    wider = next
+  }
+
+  wider
+}
+
 Address is Shown {
   fn text(self) -> Text { address_text(@family, @number) }
 }

@@ -9,6 +9,31 @@ pub proof fn longer_is_inside(outer: Prefix, inner: Prefix, address: Address) {
   claim outer.covers(inner)
   claim (outer == inner) == (outer.length == inner.length)
 
+  compare(outer, inner)
+}
+
+// The same facts, for any two prefixes.
+internal proof fn compare(a: Prefix, b: Prefix) {
+  spec overlap = a.family == b.family and a.first <= b.last and b.first <= a.last
+  claim if overlap {
+    a.covers(b) == (a.length <= b.length) and b.covers(a) == (b.length <= a.length)
+  }
+
+  claim if a.covers(b) and b.covers(a) { a == b }
+  claim if a.surrounds(b) { a.holds(:lower, b) or a.holds(:upper, b) }
+
+  if overlap and a.length <= b.length { prefixes_nest(a, b) }
+  if overlap and b.length <= a.length { prefixes_nest(b, a) }
+}
+
+proof fn prefixes_nest(outer: Prefix, inner: Prefix) {
+  require outer.family == inner.family, outer.length <= inner.length
+  require outer.first <= inner.last, inner.first <= outer.last
+
+  claim outer.covers(inner)
+  claim inner.covers(outer) == (outer.length == inner.length)
+  claim if outer.length < inner.length { outer.holds(:lower, inner) or outer.holds(:upper, inner) }
+
   blocks_nest(
     outer.first.value(),
     outer.last.value(),
@@ -17,6 +42,28 @@ pub proof fn longer_is_inside(outer: Prefix, inner: Prefix, address: Address) {
     inner.last.value(),
     inner.family.width - inner.length,
   )
+}
+
+// If a half has more in it than `child`, then it has the next larger prefix too.
+proof fn parent_stays_in_half(
+  outer: Prefix,
+  half: Half,
+  child: Prefix,
+  parent: Prefix,
+  other: Prefix,
+) {
+  require parent.covers(child), parent.length + 1 == child.length
+  require outer.holds(half, child), outer.holds(half, other), not child.covers(other)
+
+  claim outer.holds(half, parent)
+
+  compare(outer, child)
+  compare(outer, parent)
+  unfold is_block(child.first.value(), child.last.value(), child.family.width - child.length)
+  unfold is_block(parent.first.value(), parent.last.value(), parent.family.width - parent.length)
+  shift_of_sum(child.family.width - child.length, 1)
+  prove parent.last.value() - parent.first.value() + 1
+    == 2 * (child.last.value() - child.first.value() + 1)
 }
 
 // A block that overlaps one of its own size is that block. If it overlaps a larger one, it lies in

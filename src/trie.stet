@@ -1,0 +1,116 @@
+// A path-compressed binary trie, which keeps a count of bytes for each prefix in it.
+
+import ./prefixes { Address, Half, Prefix }
+
+pub type Trie { v4: Branch, v6: Branch }
+  claim if @v4 is :node(top) { top.prefix.family == :v4 }
+  claim if @v6 is :node(top) { top.prefix.family == :v6 }
+
+type Branch = empty | node(Node)
+
+// A node with no bytes isn't in the trie. It joins two branches, or its prefix was removed.
+type Node { prefix: Prefix, bytes: Int?, lower: Branch, upper: Branch }
+  claim if @lower is :node(child) { @prefix.holds(:lower, child.prefix) }
+  claim if @upper is :node(child) { @prefix.holds(:upper, child.prefix) }
+
+pub fn Trie.new() -> Trie {
+  claim every prefix: Prefix { result.stored(prefix) is none }
+
+  Trie { v4: :empty, v6: :empty }
+}
+
+// The count for a prefix, or none if it isn't in the trie.
+pub spec fn Trie.stored(self, prefix: Prefix) -> Int? { @v4.stored(prefix) else @v6.stored(prefix) }
+
+pub fn Trie.get(self, prefix: Prefix) -> Int? {
+  claim result == @stored(prefix)
+
+  @v4.get(prefix) else @v6.get(prefix)
+}
+
+// Sets a prefix's count. With none, it removes the prefix.
+pub fn Trie.set(edit self, prefix: Prefix, bytes: Int?) {
+  claim every other: Prefix {
+    @stored(other) == if other == prefix { bytes } else { (old self).stored(other) }
+  }
+
+  match prefix.family {
+    :v4 => @v4.set(prefix, bytes)
+    :v6 => @v6.set(prefix, bytes)
+  }
+}
+
+spec fn Branch.stored(self, prefix: Prefix) -> Int? {
+  claim if result is not none { self is :node(top) and top.prefix.covers(prefix) }
+
+  :node(node) = self else return none
+  if node.prefix == prefix { return node.bytes }
+  node.lower.stored(prefix) else node.upper.stored(prefix)
+}
+
+fn Branch.get(self, prefix: Prefix) -> Int? {
+  claim result == @stored(prefix)
+
+  :node(node) = self else return none
+  if node.prefix == prefix { return node.bytes }
+  if not node.prefix.covers(prefix) { return none }
+  match node.prefix.half_of(prefix.first) {
+    :lower => node.lower.get(prefix)
+    :upper => node.upper.get(prefix)
+  }
+}
+
+fn Branch.set(edit self, prefix: Prefix, bytes: Int?) {
+  proved require if self is :node(top) { top.prefix.family == prefix.family }
+  claim self is :node(top) and top.prefix.family == prefix.family
+  claim every other: Prefix {
+    @stored(other) == if other == prefix { bytes } else { (old self).stored(other) }
+  }
+
+  claim every outer: Prefix, half: Half {
+    if (old self).fits(outer, half) and outer.holds(half, prefix) { @fits(outer, half) }
+  }
+
+  var node = node_covering(replace(edit self, :empty), prefix)
+  proof prefixes.compare(node.prefix, prefix)
+  if node.prefix == prefix {
+    node.bytes = bytes
+  } else {
+    match node.prefix.half_of(prefix.first) {
+      :lower => node.lower.set(prefix, bytes)
+      :upper => node.upper.set(prefix, bytes)
+    }
+  }
+
+  self = :node(node)
+}
+
+// Whether the branch can hang below this half of `outer`.
+spec fn Branch.fits(self, outer: Prefix, half: Half) -> Bool {
+  if self is :node(top) { outer.holds(half, top.prefix) } else { true }
+}
+
+// Returns the branch's top node, after putting a new one above it if it doesn't cover the prefix.
+fn node_covering(take branch: Branch, prefix: Prefix) -> Node {
+  proved require if branch is :node(top) { top.prefix.family == prefix.family }
+  claim result.prefix.covers(prefix)
+  claim every other: Prefix {
+    Branch.node(result).stored(other) == (old branch).stored(other)
+  }
+
+  claim every outer: Prefix, half: Half {
+    if (old branch).fits(outer, half) and outer.holds(half, prefix) {
+      outer.holds(half, result.prefix)
+    }
+  }
+
+  :node(top) = take branch else return Node { prefix, bytes: none, lower: :empty, upper: :empty }
+  if top.prefix.covers(prefix) { return top }
+
+  fork = top.prefix.widened_to(prefix)
+  proof prefixes.compare(fork, top.prefix)
+  match fork.half_of(top.prefix.first) {
+    :lower => Node { prefix: fork, bytes: none, lower: :node(top), upper: :empty }
+    :upper => Node { prefix: fork, bytes: none, lower: :empty, upper: :node(top) }
+  }
+}
