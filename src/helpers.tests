@@ -1,5 +1,6 @@
 import addr
 import ./prefixes { Address, Prefix }
+import ./traffic { ByteCount, Record }
 
 pub fn address(text: Str) -> Address { Address.parse(text) else panic("bad address") }
 
@@ -37,3 +38,5 @@ pub fn Block.network(self) -> addr.Net {
 }
 
 pub fn Block.prefix(self) -> Prefix { prefix("{@network()}") }
+
+pub fn record(text: Str, bytes: ByteCount) -> Record { Record { address: address(text), bytes } }

@@ -1,5 +1,6 @@
 must be proved
 
+import ./traffic
 import ./trie
 
 fn main() {}
