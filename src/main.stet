@@ -1,6 +1,5 @@
 must be proved
 
-import ./traffic
-import ./trie
+import ./rollups
 
 fn main() {}

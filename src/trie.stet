@@ -40,6 +40,27 @@ pub fn Trie.set(edit self, prefix: Prefix, bytes: Int?) {
   }
 }
 
+// Adds bytes to the count of each prefix that contains the address.
+pub fn Trie.count(edit self, address: Address, bytes: Int) {
+  claim every prefix: Prefix {
+    is_counted(
+      @stored(prefix),
+      (old self).stored(prefix),
+      if prefix.contains(address) { bytes } else { 0 },
+    )
+  }
+
+  match address.family {
+    :v4 => @v4.count(address, bytes)
+    :v6 => @v6.count(address, bytes)
+  }
+}
+
+// Whether a count has grown by `bytes`, or else is still missing.
+pub spec fn is_counted(now: Int?, before: Int?, bytes: Int) -> Bool {
+  if before is some(count) { now is some(grown) and grown == count + bytes } else { now is none }
+}
+
 spec fn Branch.stored(self, prefix: Prefix) -> Int? {
   claim if result is not none { self is :node(top) and top.prefix.covers(prefix) }
 
@@ -113,4 +134,28 @@ fn node_covering(take branch: Branch, prefix: Prefix) -> Node {
     :lower => Node { prefix: fork, bytes: none, lower: :node(top), upper: :empty }
     :upper => Node { prefix: fork, bytes: none, lower: :empty, upper: :node(top) }
   }
+}
+
+fn Branch.count(edit self, address: Address, bytes: Int) {
+  claim every prefix: Prefix {
+    is_counted(
+      @stored(prefix),
+      (old self).stored(prefix),
+      if prefix.contains(address) { bytes } else { 0 },
+    )
+  }
+
+  claim @top() == (old self).top()
+
+  :node(node) = edit self else return
+  if not node.prefix.contains(address) { return }
+  if node.bytes is some(count) { node.bytes = count + bytes }
+  match node.prefix.half_of(address.number) {
+    :lower => node.lower.count(address, bytes)
+    :upper => node.upper.count(address, bytes)
+  }
+}
+
+spec fn Branch.top(self) -> Prefix? {
+  if self is :node(node) { node.prefix } else { none }
 }

@@ -1,0 +1,100 @@
+// Rolls flow records up into a list of prefixes. Start with `Tally.new()`.
+
+pub module
+
+import ./prefixes { Address, Prefix }
+import ./traffic { Record, Traffic, record_bytes_in }
+import ./trie { Trie, is_counted }
+
+// A list of prefixes, and the records that have been counted. They may be added in any order.
+pub type Tally { traffic: Traffic, listed: Trie }
+  // Each listed prefix has the bytes of just the records that are in it.
+  claim every prefix: Prefix {
+    if @listed.stored(prefix) is some(bytes) { bytes == record_bytes_in(@traffic.records, prefix) }
+  }
+
+// Every record that has been counted, for claims. The program only keeps each address's total.
+pub spec fn Tally.records(self) -> [Record] { @traffic.records }
+
+pub spec fn Tally.lists(self, prefix: Prefix) -> Bool { @listed.stored(prefix) is not none }
+
+pub fn Tally.new() -> Tally {
+  claim result.records().is_empty() and every prefix: Prefix { not result.lists(prefix) }
+
+  Tally { traffic: Traffic.new(), listed: Trie.new() }
+}
+
+// Lists some prefixes, which get their share of the records so far. Listing one twice does nothing.
+// Each call visits every address that's been seen, so pass all that you have at once.
+pub fn Tally.add_prefixes(edit self, added: [Prefix]) {
+  claim every prefix: Prefix {
+    @lists(prefix) == ((old self).lists(prefix) or added.has(prefix))
+  }
+
+  claim @records() == (old self).records()
+
+  counted = count_traffic(@traffic, added)
+  for at, prefix in added {
+    invariant every other: Prefix {
+      @listed.stored(other)
+        == if added[..at].has(other) { counted.stored(other) } else { (old @listed).stored(other) }
+    }
+
+    @listed.set(prefix, counted.get(prefix))
+  }
+}
+
+// Returns a trie of just these prefixes, with the traffic's bytes in each.
+fn count_traffic(seen: Traffic, added: [Prefix]) -> Trie {
+  claim every prefix in added {
+    result.stored(prefix) is some(bytes) and bytes == record_bytes_in(seen.records, prefix)
+  }
+
+  var counted = Trie.new()
+  for at, prefix in added {
+    invariant every other in added[..at] { counted.stored(other) == 0 }
+
+    counted.set(prefix, 0)
+  }
+
+  for address, bytes in seen.by_address {
+    invariant every prefix in added {
+      counted.stored(prefix) is some(so_far)
+        and so_far + traffic.entry_bytes_in(_rest.entry_list(), prefix)
+          == record_bytes_in(seen.records, prefix)
+    }
+
+    counted.count(address, bytes)
+  }
+
+  counted
+}
+
+// Counts one record. It fails with TooManyBytes if the total wouldn't fit in an Int.
+pub fn Tally.add_record(edit self, record: Record) fails traffic.TooManyBytes {
+  claim fails == ((old self).total() + record.bytes > Int.max_value())
+  claim if fails {
+    identical(self, old self)
+  } else {
+    @records() == (old self).records() + [record]
+  }
+
+  claim every prefix: Prefix { @lists(prefix) == (old self).lists(prefix) }
+
+  @traffic.add(record)
+  @listed.count(record.address, record.bytes)
+}
+
+pub fn Tally.total(self) -> Int {
+  claim result == @records().sum(record => record.bytes)
+
+  @traffic.total
+}
+
+// Returns all the bytes in a prefix. If it isn't listed, this visits every address that's been
+// seen.
+pub fn Tally.rollup(self, prefix: Prefix) -> Int {
+  claim result == record_bytes_in(@records(), prefix)
+
+  @listed.get(prefix) else @traffic.bytes_in(prefix)
+}

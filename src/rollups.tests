@@ -1,0 +1,43 @@
+import ./helpers { prefix, record }
+
+// An ISP's /8 with two customers, one of whom has a subnet, and an IPv6 block.
+fn sample() -> Tally {
+  var tally = Tally.new()
+  listed = ["10.1.2.0/24", "10.0.0.0/8", "10.2.0.0/16", "10.1.0.0/16", "2001:db8::/32"]
+  tally.add_prefixes(listed.map(text => prefix(text)))
+  tally.add_record(record("10.1.2.3", 1))
+  tally.add_record(record("10.1.9.9", 20))
+  tally.add_record(record("10.2.0.0", 300))
+  tally.add_record(record("10.255.255.255", 4000))
+  tally.add_record(record("2001:db8::1", 50_000))
+  tally.add_record(record("11.0.0.0", 600_000))
+  tally
+}
+
+test "a rollup has every byte in its prefix" {
+  tally = sample()
+  expect tally.rollup(prefix("10.1.2.0/24")) == 1
+  expect tally.rollup(prefix("10.1.0.0/16")) == 21
+  expect tally.rollup(prefix("10.0.0.0/8")) == 4321
+  expect tally.rollup(prefix("2001:db8::/32")) == 50_000
+  expect tally.total() == 654_321
+}
+
+test "a prefix that isn't listed has a rollup too" {
+  expect sample().rollup(prefix("10.1.8.0/21")) == 20
+  expect sample().rollup(prefix("0.0.0.0/0")) == 604_321
+}
+
+test "a prefix that's added late, or twice, counts each record once" {
+  var tally = sample()
+  tally.add_prefixes([prefix("10.0.0.0/14"), prefix("10.0.0.0/8"), prefix("10.0.0.0/14")])
+  tally.add_record(record("10.3.0.0", 5))
+  expect tally.rollup(prefix("10.0.0.0/14")) == 326
+  expect tally.rollup(prefix("10.0.0.0/8")) == 4326
+}
+
+test "a record that would overflow the total is counted nowhere" {
+  var tally = sample()
+  expect tally.add_record(record("10.1.2.3", Int.max_value())) fails traffic.TooManyBytes {}
+  expect tally.rollup(prefix("10.1.2.0/24")) == 1 and tally.total() == 654_321
+}
