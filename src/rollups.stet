@@ -98,3 +98,21 @@ pub fn Tally.rollup(self, prefix: Prefix) -> Int {
 
   @listed.get(prefix) else @traffic.bytes_in(prefix)
 }
+
+// The prefix that an address's bytes belong to, or none if they're unmatched.
+pub spec fn Tally.owner(self, address: Address) -> Prefix? { @listed.smallest(address) }
+
+// Returns the longest listed prefix that contains the address, or none if there isn't one.
+pub fn Tally.longest_match(self, address: Address) -> Prefix? {
+  claim result == @owner(address)
+  claim if result is some(found) { @lists(found) and found.contains(address) }
+  claim every other: Prefix {
+    if @lists(other) and other.contains(address) {
+      result is some(found) and (other == found or other.length < found.length)
+    }
+  } by {
+    if @owner(address) is some(found) { prefixes.compare(other, found) }
+  }
+
+  @listed.find_smallest(address)
+}

@@ -1,4 +1,4 @@
-import ./helpers { prefix, record }
+import ./helpers { address, prefix, record }
 
 // An ISP's /8 with two customers, one of whom has a subnet, and an IPv6 block.
 fn sample() -> Tally {
@@ -40,4 +40,12 @@ test "a record that would overflow the total is counted nowhere" {
   var tally = sample()
   expect tally.add_record(record("10.1.2.3", Int.max_value())) fails traffic.TooManyBytes {}
   expect tally.rollup(prefix("10.1.2.0/24")) == 1 and tally.total() == 654_321
+}
+
+test "an address belongs to the longest prefix that contains it" {
+  tally = sample()
+  expect tally.longest_match(address("10.1.2.255")) == prefix("10.1.2.0/24")
+  expect tally.longest_match(address("10.1.3.0")) == prefix("10.1.0.0/16")
+  expect tally.longest_match(address("10.3.0.0")) == prefix("10.0.0.0/8")
+  expect tally.longest_match(address(each("9.255.255.255", "::10.1.2.3", "2001:db9::"))) is none
 }

@@ -61,6 +61,24 @@ pub spec fn is_counted(now: Int?, before: Int?, bytes: Int) -> Bool {
   if before is some(count) { now is some(grown) and grown == count + bytes } else { now is none }
 }
 
+// The smallest prefix in the trie that contains the address.
+pub spec fn Trie.smallest(self, address: Address) -> Prefix? {
+  claim if result is some(found) { @stored(found) is not none and found.contains(address) }
+  claim every prefix: Prefix {
+    if @stored(prefix) is not none and prefix.contains(address) {
+      result is some(found) and prefix.covers(found)
+    }
+  }
+
+  @v4.smallest(address) else @v6.smallest(address)
+}
+
+pub fn Trie.find_smallest(self, address: Address) -> Prefix? {
+  claim result == @smallest(address)
+
+  @v4.find_smallest(address) else @v6.find_smallest(address)
+}
+
 spec fn Branch.stored(self, prefix: Prefix) -> Int? {
   claim if result is not none { self is :node(top) and top.prefix.covers(prefix) }
 
@@ -158,4 +176,31 @@ fn Branch.count(edit self, address: Address, bytes: Int) {
 
 spec fn Branch.top(self) -> Prefix? {
   if self is :node(node) { node.prefix } else { none }
+}
+
+spec fn Branch.smallest(self, address: Address) -> Prefix? {
+  claim if result is some(found) { @stored(found) is not none and found.contains(address) }
+  claim every prefix: Prefix {
+    if @stored(prefix) is not none and prefix.contains(address) {
+      result is some(found) and prefix.covers(found)
+    }
+  }
+
+  :node(node) = self else return none
+  if not node.prefix.contains(address) { return none }
+  below = node.lower.smallest(address) else node.upper.smallest(address)
+  if below is none and node.bytes is not none { node.prefix } else { below }
+}
+
+fn Branch.find_smallest(self, address: Address) -> Prefix? {
+  claim result == @smallest(address)
+
+  :node(node) = self else return none
+  if not node.prefix.contains(address) { return none }
+  below = match node.prefix.half_of(address.number) {
+    :lower => node.lower.find_smallest(address)
+    :upper => node.upper.find_smallest(address)
+  }
+
+  if below is none and node.bytes is not none { node.prefix } else { below }
 }
