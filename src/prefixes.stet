@@ -97,6 +97,15 @@ pub inline fn Prefix.covers(self, other: Prefix) -> Bool {
 // Whether `other` is inside this prefix, and smaller.
 pub inline fn Prefix.surrounds(self, other: Prefix) -> Bool { @covers(other) and self != other }
 
+pub inline fn Prefix.overlaps(self, other: Prefix) -> Bool {
+  @family == other.family and @first <= other.last and other.first <= @last
+}
+
+// Whether this prefix ends before `other` starts. IPv4 comes before IPv6.
+pub spec fn Prefix.precedes(self, other: Prefix) -> Bool {
+  if @family == other.family { @last < other.first } else { @family == :v4 }
+}
+
 internal type Half = lower | upper
 
 // Returns the half of this prefix that one of its numbers is in.

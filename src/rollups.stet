@@ -4,7 +4,10 @@ pub module
 
 import ./prefixes { Address, Prefix }
 import ./traffic { Record, Traffic, record_bytes_in }
-import ./trie { Trie, is_counted }
+import ./trie { Trie, are_in_order, is_inside }
+
+// A listed prefix, and its rollup in `bytes`.
+pub type Subtotal = trie.Subtotal
 
 // A list of prefixes, and the records that have been counted. They may be added in any order.
 pub type Tally { traffic: Traffic, listed: Trie }
@@ -115,4 +118,26 @@ pub fn Tally.longest_match(self, address: Address) -> Prefix? {
   }
 
   @listed.find_smallest(address)
+}
+
+// Returns the immediate children of any prefix, listed or not, in order of address. With no parent,
+// it returns the top-level prefixes.
+pub fn Tally.children(self, parent: Prefix?) -> List<Subtotal> {
+  // Each is listed, is inside the parent and has its own rollup.
+  claim every child in result {
+    @lists(child.prefix)
+      and is_inside(child.prefix, parent)
+      and child.bytes == record_bytes_in(@records(), child.prefix)
+  }
+
+  // Every listed prefix inside the parent is one of them or is inside one, and they don't overlap.
+  claim every prefix: Prefix {
+    if @lists(prefix) and is_inside(prefix, parent) {
+      any child in result { child.prefix.covers(prefix) }
+    }
+  }
+
+  claim are_in_order(result)
+
+  @listed.outermost(parent)
 }

@@ -49,3 +49,15 @@ test "an address belongs to the longest prefix that contains it" {
   expect tally.longest_match(address("10.3.0.0")) == prefix("10.0.0.0/8")
   expect tally.longest_match(address(each("9.255.255.255", "::10.1.2.3", "2001:db9::"))) is none
 }
+
+fn shown(subtotals: [Subtotal]) -> Text {
+  subtotals.map(subtotal => "{subtotal.prefix}={subtotal.bytes}").join(" ")
+}
+
+test "children are the next listed prefixes down" {
+  tally = sample()
+  expect shown(tally.children(none)) == "10.0.0.0/8=4321 2001:db8::/32=50000"
+  expect shown(tally.children(prefix("10.0.0.0/8"))) == "10.1.0.0/16=21 10.2.0.0/16=300"
+  expect shown(tally.children(prefix("10.1.0.0/17"))) == "10.1.2.0/24=1"
+  expect tally.children(prefix(each("10.1.2.0/24", "10.1.2.0/25", "11.0.0.0/8"))).is_empty()
+}

@@ -6,6 +6,8 @@ pub type Trie { v4: Branch, v6: Branch }
   claim if @v4 is :node(top) { top.prefix.family == :v4 }
   claim if @v6 is :node(top) { top.prefix.family == :v6 }
 
+pub data Subtotal { prefix: Prefix, bytes: Int }
+
 type Branch = empty | node(Node)
 
 // A node with no bytes isn't in the trie. It joins two branches, or its prefix was removed.
@@ -77,6 +79,39 @@ pub fn Trie.find_smallest(self, address: Address) -> Prefix? {
   claim result == @smallest(address)
 
   @v4.find_smallest(address) else @v6.find_smallest(address)
+}
+
+// Returns the outermost prefixes inside `parent`, or in the whole trie, in order of address.
+pub fn Trie.outermost(self, parent: Prefix?) -> List<Subtotal> {
+  claim every child in result {
+    @stored(child.prefix) == child.bytes and is_inside(child.prefix, parent)
+  }
+
+  claim every prefix: Prefix {
+    if @stored(prefix) is not none and is_inside(prefix, parent) {
+      any child in result { child.prefix.covers(prefix) }
+    }
+  }
+
+  claim are_in_order(result)
+
+  var found = List<Subtotal>()
+  @v4.push_outermost(parent, edit found)
+  @v6.push_outermost(parent, edit found)
+  proof join_in_order(@v4.outermost(parent), @v6.outermost(parent))
+  found
+}
+
+// With no parent, every prefix counts as inside.
+pub inline fn is_inside(prefix: Prefix, parent: Prefix?) -> Bool {
+  if parent is some(outer) { outer.surrounds(prefix) } else { true }
+}
+
+// Whether each prefix ends before the next ones start, so that none overlap.
+pub spec fn are_in_order(subtotals: [Subtotal]) -> Bool {
+  every later in 0..subtotals.size {
+    every earlier in 0..later { subtotals[earlier].prefix.precedes(subtotals[later].prefix) }
+  }
 }
 
 spec fn Branch.stored(self, prefix: Prefix) -> Int? {
@@ -203,4 +238,49 @@ fn Branch.find_smallest(self, address: Address) -> Prefix? {
   }
 
   if below is none and node.bytes is not none { node.prefix } else { below }
+}
+
+spec fn Branch.outermost(self, parent: Prefix?) -> [Subtotal] {
+  claim every child in result {
+    @stored(child.prefix) == child.bytes and is_inside(child.prefix, parent)
+  }
+
+  claim every prefix: Prefix {
+    if @stored(prefix) is not none and is_inside(prefix, parent) {
+      any child in result { child.prefix.covers(prefix) }
+    }
+  }
+
+  claim are_in_order(result)
+
+  :node(node) = self else return []
+  if parent is some(outer) and not outer.overlaps(node.prefix) { return [] }
+  if is_inside(node.prefix, parent) and node.bytes is some(bytes) {
+    return [Subtotal { prefix: node.prefix, bytes }]
+  }
+
+  proof join_in_order(node.lower.outermost(parent), node.upper.outermost(parent))
+  node.lower.outermost(parent) + node.upper.outermost(parent)
+}
+
+fn Branch.push_outermost(self, parent: Prefix?, edit found: List<Subtotal>) {
+  claim found == old found + @outermost(parent)
+
+  :node(node) = self else return
+  if parent is some(outer) and not outer.overlaps(node.prefix) { return }
+  if is_inside(node.prefix, parent) and node.bytes is some(bytes) {
+    return found.push(Subtotal { prefix: node.prefix, bytes })
+  }
+
+  node.lower.push_outermost(parent, edit found)
+  node.upper.push_outermost(parent, edit found)
+}
+
+proof fn join_in_order(first: [Subtotal], second: [Subtotal]) {
+  require are_in_order(first), are_in_order(second)
+  require every a in first {
+    every b in second { a.prefix.precedes(b.prefix) }
+  }
+
+  claim are_in_order(first + second)
 }
