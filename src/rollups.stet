@@ -2,6 +2,8 @@
 
 pub module
 
+part proofs/rollups
+
 import ./prefixes { Address, Prefix }
 import ./traffic { Record, Traffic, record_bytes_in }
 import ./trie { Trie, are_in_order, is_inside }
@@ -140,4 +142,30 @@ pub fn Tally.children(self, parent: Prefix?) -> List<Subtotal> {
   claim are_in_order(result)
 
   @listed.outermost(parent)
+}
+
+// The bytes of the records whose longest match is this prefix, or that have none.
+pub spec fn Tally.bytes_owned_by(self, owner: Prefix?) -> Int {
+  @records().sum(record => if @owner(record.address) == owner { record.bytes } else { 0 })
+}
+
+// Returns the bytes whose longest match is this prefix, or none if it isn't listed. These are the
+// ones to bill, since nested prefixes' rollups share bytes. It takes a step for each child.
+pub fn Tally.direct(self, prefix: Prefix) -> Int? {
+  claim (result is not none) == @lists(prefix)
+  claim if result is some(bytes) { bytes == @bytes_owned_by(prefix) }
+
+  all = try @listed.get(prefix)
+  inside = @children(prefix)
+  proof children_leave_owned(self, prefix, inside)
+  all - inside.sum(child => child.bytes)
+}
+
+// Returns the bytes that are outside every listed prefix.
+pub fn Tally.unmatched(self) -> Int {
+  claim result == @bytes_owned_by(none)
+
+  top_level = @children(none)
+  proof children_leave_owned(self, none, top_level)
+  @total() - top_level.sum(child => child.bytes)
 }

@@ -61,3 +61,21 @@ test "children are the next listed prefixes down" {
   expect shown(tally.children(prefix("10.1.0.0/17"))) == "10.1.2.0/24=1"
   expect tally.children(prefix(each("10.1.2.0/24", "10.1.2.0/25", "11.0.0.0/8"))).is_empty()
 }
+
+test "each record's bytes go to one place" {
+  tally = sample()
+  expect tally.direct(prefix("10.1.2.0/24")) == 1
+  expect tally.direct(prefix("10.1.0.0/16")) == 20
+  expect tally.direct(prefix("10.2.0.0/16")) == 300
+  expect tally.direct(prefix("10.0.0.0/8")) == 4000
+  expect tally.direct(prefix("2001:db8::/32")) == 50_000
+  expect tally.unmatched() == 600_000
+  expect tally.direct(prefix("10.0.0.0/14")) is none
+}
+
+test "with no prefixes, everything is unmatched" {
+  var tally = Tally.new()
+  expect tally.unmatched() == 0
+  tally.add_record(record("::", 7))
+  expect tally.unmatched() == 7 and tally.children(none).is_empty()
+}

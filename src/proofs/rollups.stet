@@ -1,0 +1,56 @@
+// Why the bytes that a prefix's children leave over are just those whose longest match it is.
+
+part of rollups
+
+proof fn children_leave_owned(tally: Tally, parent: Prefix?, children: [Subtotal]) {
+  require if parent is some(prefix) { tally.lists(prefix) }
+  require every child in children {
+    tally.lists(child.prefix)
+      and is_inside(child.prefix, parent)
+      and child.bytes == record_bytes_in(tally.records(), child.prefix)
+  }
+
+  require every prefix: Prefix {
+    if tally.lists(prefix) and is_inside(prefix, parent) {
+      any child in children { child.prefix.covers(prefix) }
+    }
+  }
+
+  require are_in_order(children)
+
+  claim tally.bytes_owned_by(parent) + children.sum(child => child.bytes)
+    == tally.records().sum(record => bytes_if_in(record, parent))
+
+  spec records = tally.records()
+  sum_by_rows_or_columns(
+    children,
+    records,
+    (child, record) => bytes_if_in(record, child.prefix),
+    child => child.bytes,
+    record => children.sum(child => bytes_if_in(record, child.prefix)),
+  )
+  prove every record in records {
+    children.sum(child => bytes_if_in(record, child.prefix))
+        + (if tally.owner(record.address) == parent { record.bytes } else { 0 })
+      == bytes_if_in(record, parent)
+  } by {
+    in_one_at_most(children, record)
+    if tally.owner(record.address) is some(owner) and parent is some(outer) {
+      prefixes.compare(owner, outer)
+    }
+  }
+}
+
+spec fn bytes_if_in(record: Record, prefix: Prefix?) -> Int {
+  if prefix is some(outer) and not outer.contains(record.address) { 0 } else { record.bytes }
+}
+
+proof fn in_one_at_most(children: [Subtotal], record: Record) {
+  require are_in_order(children)
+
+  spec is_in_one = any child in children { child.prefix.contains(record.address) }
+  claim children.sum(child => bytes_if_in(record, child.prefix))
+    == if is_in_one { record.bytes } else { 0 }
+
+  if children.size > 0 { in_one_at_most(children[..children.size - 1], record) }
+}
