@@ -2,7 +2,7 @@
 
 pub module
 
-part proofs/rollups
+part laws, proofs/rollups
 
 import ./prefixes { Address, Prefix }
 import ./traffic { Record, Traffic, record_bytes_in }

@@ -54,3 +54,17 @@ proof fn in_one_at_most(children: [Subtotal], record: Record) {
 
   if children.size > 0 { in_one_at_most(children[..children.size - 1], record) }
 }
+
+spec fn bytes_if_owned(tally: Tally, record: Record, prefix: Prefix) -> Int {
+  if tally.owner(record.address) == prefix { record.bytes } else { 0 }
+}
+
+proof fn charged_per_mention(tally: Tally, billed: [Prefix], record: Record) {
+  spec mentions = if tally.owner(record.address) is some(owner) {
+    billed.count_of(owner)
+  } else {
+    0
+  }
+
+  claim billed.sum(prefix => bytes_if_owned(tally, record, prefix)) == mentions * record.bytes
+}

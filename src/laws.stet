@@ -1,0 +1,56 @@
+// The rules that tie a Tally's answers together, for every list of prefixes and of records.
+
+part of rollups
+
+// A prefix's rollup is its direct bytes plus its immediate children's rollups.
+pub proof fn parent_is_sum_of_parts(tally: Tally, parent: Prefix) {
+  require tally.lists(parent)
+
+  claim tally.direct(parent) is some(direct)
+    and tally.rollup(parent) == direct + tally.children(parent).sum(child => child.bytes)
+}
+
+// No prefix exceeds one that it's inside, however far up that is, and none exceeds the total.
+pub proof fn child_never_exceeds_parent(tally: Tally, parent: Prefix, child: Prefix) {
+  require parent.covers(child)
+
+  claim 0 <= tally.rollup(child) <= tally.rollup(parent) <= tally.total()
+}
+
+// The top-level rollups and the unmatched bucket add up to the input.
+pub proof fn no_byte_is_lost(tally: Tally) {
+  claim tally.children(none).sum(child => child.bytes) + tally.unmatched()
+    == tally.records().sum(record => record.bytes)
+}
+
+// Billing any distinct prefixes for their direct bytes never charges for more than was matched, and
+// billing all of them charges for exactly that.
+pub proof fn no_byte_is_billed_twice(tally: Tally, billed: [Prefix]) {
+  require every prefix in billed { billed.count_of(prefix) == 1 }
+
+  spec charged = billed.sum(prefix => tally.bytes_owned_by(prefix))
+  spec is_complete = every prefix: Prefix {
+    if tally.lists(prefix) { billed.has(prefix) }
+  }
+
+  claim charged + tally.unmatched() <= tally.total()
+  claim if is_complete { charged + tally.unmatched() == tally.total() }
+
+  sum_by_rows_or_columns(
+    billed,
+    tally.records(),
+    (prefix, record) => bytes_if_owned(tally, record, prefix),
+    prefix => tally.bytes_owned_by(prefix),
+    record => billed.sum(prefix => bytes_if_owned(tally, record, prefix)),
+  )
+  prove every record in tally.records() {
+    billed.sum(prefix => bytes_if_owned(tally, record, prefix))
+      == if tally.owner(record.address) is some(owner) and billed.has(owner) {
+        record.bytes
+      } else {
+        0
+      }
+  } by {
+    charged_per_mention(tally, billed, record)
+  }
+}
