@@ -54,3 +54,16 @@ pub proof fn no_byte_is_billed_twice(tally: Tally, billed: [Prefix]) {
     charged_per_mention(tally, billed, record)
   }
 }
+
+// The answers depend only on which records and prefixes there are. Their order doesn't matter, and
+// nor does anything that was added and withdrawn on the way.
+pub proof fn same_input_same_answers(a: Tally, b: Tally, prefix: Prefix) {
+  require is_permutation(a.records(), b.records())
+  require every other: Prefix { a.lists(other) == b.lists(other) }
+
+  claim a.total() == b.total() and a.rollup(prefix) == b.rollup(prefix)
+  claim a.direct(prefix) == b.direct(prefix) and a.unmatched() == b.unmatched()
+
+  same_owned_bytes(a, b, prefix)
+  same_owned_bytes(a, b, none)
+}

@@ -11,6 +11,8 @@ import ./trie { Trie, are_in_order, is_inside }
 // A listed prefix, and its rollup in `bytes`.
 pub type Subtotal = trie.Subtotal
 
+pub data NotListed { prefix: Prefix }
+
 // A list of prefixes, and the records that have been counted. They may be added in any order.
 pub type Tally { traffic: Traffic, listed: Trie }
   // Each listed prefix has the bytes of just the records that are in it.
@@ -73,6 +75,40 @@ fn count_traffic(seen: Traffic, added: [Prefix]) -> Trie {
   }
 
   counted
+}
+
+// Takes a prefix off the list. It fails with NotListed if it isn't there.
+pub fn Tally.withdraw(edit self, prefix: Prefix) fails NotListed {
+  spec before = old self
+  claim fails == not before.lists(prefix)
+  claim every other: Prefix { @lists(other) == (before.lists(other) and other != prefix) }
+
+  // A rollup depends only on the records, so none changes.
+  claim @records() == before.records()
+
+  // Its direct bytes move to its nearest ancestor, or to the unmatched bucket, and no others move.
+  claim every other: Prefix? {
+    if succeeds and other != prefix {
+      @bytes_owned_by(other)
+        == before.bytes_owned_by(other)
+          + if @is_nearest_ancestor(other, prefix) { before.bytes_owned_by(prefix) } else { 0 }
+    }
+  } by {
+    if succeeds and other != prefix { bytes_move_up(before, self, prefix, other) }
+  }
+
+  if @listed.get(prefix) is none { fail NotListed { prefix } }
+  @listed.set(prefix, none)
+}
+
+// Whether `ancestor` is the smallest listed prefix around `prefix`, or is none and there isn't one.
+pub spec fn Tally.is_nearest_ancestor(self, ancestor: Prefix?, prefix: Prefix) -> Bool {
+  (if ancestor is some(nearest) { @lists(nearest) and nearest.surrounds(prefix) } else { true })
+    and every other: Prefix {
+      if @lists(other) and other.surrounds(prefix) {
+        ancestor is some(nearest) and other.covers(nearest)
+      }
+    }
 }
 
 // Counts one record. It fails with TooManyBytes if the total wouldn't fit in an Int.

@@ -79,3 +79,32 @@ test "with no prefixes, everything is unmatched" {
   tally.add_record(record("::", 7))
   expect tally.unmatched() == 7 and tally.children(none).is_empty()
 }
+
+test "a withdrawn prefix's direct bytes go to its nearest remaining ancestor" {
+  var tally = sample()
+  tally.withdraw(prefix("10.1.0.0/16"))
+  expect tally.direct(prefix("10.1.0.0/16")) is none
+  expect tally.direct(prefix("10.0.0.0/8")) == 4020 and tally.rollup(prefix("10.0.0.0/8")) == 4321
+  expect shown(tally.children(prefix("10.0.0.0/8"))) == "10.1.2.0/24=1 10.2.0.0/16=300"
+
+  tally.withdraw(prefix("10.1.2.0/24"))
+  expect tally.direct(prefix("10.0.0.0/8")) == 4021 and tally.unmatched() == 600_000
+
+  tally.withdraw(prefix("10.0.0.0/8"))
+  expect tally.unmatched() == 604_021 and tally.direct(prefix("10.2.0.0/16")) == 300
+}
+
+test "only a listed prefix can be withdrawn" {
+  var tally = sample()
+  expect tally.withdraw(prefix("10.0.0.0/14")) fails NotListed { .. }
+  tally.withdraw(prefix("10.2.0.0/16"))
+  expect tally.withdraw(prefix("10.2.0.0/16")) fails NotListed { .. }
+}
+
+test "a prefix that's listed again gets the records that it missed" {
+  var tally = sample()
+  tally.withdraw(prefix("10.2.0.0/16"))
+  tally.add_record(record("10.2.0.9", 5))
+  tally.add_prefixes([prefix("10.2.0.0/16")])
+  expect tally.direct(prefix("10.2.0.0/16")) == 305 and tally.direct(prefix("10.0.0.0/8")) == 4000
+}

@@ -68,3 +68,67 @@ proof fn charged_per_mention(tally: Tally, billed: [Prefix], record: Record) {
 
   claim billed.sum(prefix => bytes_if_owned(tally, record, prefix)) == mentions * record.bytes
 }
+
+spec fn is_withdrawal(before: Tally, after: Tally, gone: Prefix) -> Bool {
+  before.lists(gone) and after.records() == before.records() and every prefix: Prefix {
+    after.lists(prefix) == (before.lists(prefix) and prefix != gone)
+  }
+}
+
+proof fn bytes_move_up(before: Tally, after: Tally, gone: Prefix, other: Prefix?) {
+  require is_withdrawal(before, after, gone), other != gone
+
+  spec is_heir = after.is_nearest_ancestor(other, gone)
+  claim after.bytes_owned_by(other)
+    == before.bytes_owned_by(other) + if is_heir { before.bytes_owned_by(gone) } else { 0 }
+
+  prove every record in before.records() {
+    (after.owner(record.address) == other)
+      == (before.owner(record.address) == other
+        or (is_heir and before.owner(record.address) == gone))
+  } by {
+    address_moves_up(before, after, gone, other, record.address)
+  }
+}
+
+proof fn address_moves_up(
+  before: Tally,
+  after: Tally,
+  gone: Prefix,
+  other: Prefix?,
+  address: Address,
+) {
+  require is_withdrawal(before, after, gone)
+
+  claim if before.owner(address) == gone {
+    (after.owner(address) == other) == after.is_nearest_ancestor(other, gone)
+  } else {
+    after.owner(address) == before.owner(address)
+  }
+
+  if after.owner(address) is some(heir) {
+    prove before.lists(heir)
+    if before.owner(address) is some(was) { prefixes.compare(heir, was) }
+    if other is some(candidate) { prefixes.compare(heir, candidate) }
+  }
+}
+
+proof fn same_owned_bytes(a: Tally, b: Tally, owner: Prefix?) {
+  require is_permutation(a.records(), b.records())
+  require every other: Prefix { a.lists(other) == b.lists(other) }
+
+  claim a.bytes_owned_by(owner) == b.bytes_owned_by(owner)
+
+  prove every address: Address { a.owner(address) == b.owner(address) } by {
+    if a.owner(address) is some(in_a) and b.owner(address) is some(in_b) {
+      prove b.lists(in_a) and a.lists(in_b)
+      prefixes.compare(in_a, in_b)
+    }
+  }
+
+  permutation_sum(a.records(), b.records(), record => if a.owner(record.address) == owner {
+    record.bytes
+  } else {
+    0
+  })
+}
