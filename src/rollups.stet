@@ -205,3 +205,46 @@ pub fn Tally.unmatched(self) -> Int {
   proof children_leave_owned(self, none, top_level)
   @total() - top_level.sum(child => child.bytes)
 }
+
+// Returns at most `limit` of the parent's children, heaviest first. Ties are in order of address.
+pub fn Tally.heaviest_children(self, parent: Prefix?, limit: Size) -> List<Subtotal> {
+  spec all = @children(parent)
+  claim result.size == min(limit, all.size)
+  claim every child in result { all.has(child) }
+  claim every at in 1..result.size { result[at - 1].bytes >= result[at].bytes }
+  claim every child in all {
+    result.has(child) or every kept in result { kept.bytes >= child.bytes }
+  }
+
+  var ranked = @children(parent)
+  ranked.sort_with((a, b) => a.bytes > b.bytes)
+  ranked.truncate(limit)
+  ranked
+}
+
+// Returns at most `limit` of the addresses that are outside every listed prefix, each with its
+// total, heaviest first. Ties are in order of address. This visits every address that's been seen.
+pub fn Tally.heaviest_unmatched(self, limit: Size) -> List<Record> {
+  var kept = Heap<Record>()
+  for address, bytes in @traffic.by_address {
+    candidate = Record { address, bytes }
+    if kept.size == limit and kept.peek() is some(last) and ranks_below(candidate, last) {
+      continue
+    }
+
+    if @longest_match(address) is none {
+      kept.push(candidate, ranks_below)
+      if kept.size > limit { _ = kept.pop(ranks_below) }
+    }
+  }
+
+  var ranked = copy kept.unordered()
+  ranked.sort_with((a, b) => ranks_below(b, a))
+  ranked
+}
+
+fn ranks_below(a: Record, b: Record) -> Bool {
+  if a.bytes != b.bytes { return a.bytes < b.bytes }
+  if a.address.family != b.address.family { return a.address.family == :v6 }
+  a.address.number > b.address.number
+}

@@ -108,3 +108,31 @@ test "a prefix that's listed again gets the records that it missed" {
   tally.add_prefixes([prefix("10.2.0.0/16")])
   expect tally.direct(prefix("10.2.0.0/16")) == 305 and tally.direct(prefix("10.0.0.0/8")) == 4000
 }
+
+test "the heaviest children come first, and ties go by address" {
+  var tally = sample()
+  block = prefix("10.0.0.0/8")
+  expect shown(tally.heaviest_children(block, 5)) == "10.2.0.0/16=300 10.1.0.0/16=21"
+  expect shown(tally.heaviest_children(none, 1)) == "2001:db8::/32=50000"
+  expect tally.heaviest_children(block, 0).is_empty()
+
+  tally.add_record(record("10.1.0.0", 279))
+  expect shown(tally.heaviest_children(block, 1)) == "10.1.0.0/16=300"
+}
+
+test "the heaviest unmatched addresses come first, and ties go by address" {
+  var tally = sample()
+  for text in ["::1", "9.0.0.2", "9.0.0.1", "8.0.0.0", "8.0.0.0"] {
+    tally.add_record(record(text, 5))
+  }
+
+  ranked = [
+    record("11.0.0.0", 600_000),
+    record("8.0.0.0", 10),
+    record("9.0.0.1", 5),
+    record("9.0.0.2", 5),
+    record("::1", 5),
+  ]
+  limit = each(0..=6)
+  expect tally.heaviest_unmatched(limit) == ranked.first_items(limit)
+}
