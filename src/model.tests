@@ -1,0 +1,100 @@
+// Compares a Tally with a slow model, which is written from the spec's words on std's networks.
+
+import addr { Addr, Net }
+import ./helpers { Block, Spot, prefix }
+import ./prefixes { Address }
+import ./rollups { NotListed, Tally }
+import ./traffic { Record }
+
+type Model { listed: List<Net> = [], records: List<(Addr, Int)> = [] }
+
+fn Model.longest_match(self, address: Addr) -> Net? {
+  @listed
+    .filter(network => network.contains_exact(address))
+    .max_by(network => network.prefix_length)
+}
+
+fn Model.parent(self, child: Net) -> Net? {
+  around = @listed.filter(network => network != child and network.contains_net(child))
+  around.max_by(network => network.prefix_length)
+}
+
+// With no network, this is the unmatched bucket.
+fn Model.direct(self, network: Net?) -> Int {
+  @records.sum(((address, bytes)) => if @longest_match(address) == network { bytes } else { 0 })
+}
+
+fn Model.rollup(self, network: Net) -> Int {
+  @direct(network) + @children(network).sum(child => @rollup(child))
+}
+
+fn Model.children(self, parent: Net?) -> List<Net> {
+  var children = @listed.filter(network => @parent(network) == parent)
+  children.sort_with((a, b) => a.is_before(b))
+  children
+}
+
+fn Model.ranked_unmatched(self) -> List<Record> {
+  var totals = Map<Addr, Int>()
+  for (address, bytes) in @records {
+    if @longest_match(address) is none { totals.get_or_insert(address, 0) += bytes }
+  }
+
+  var ranked = totals.entry_list()
+  ranked.sort_with((a, b) => a.value > b.value or (a.value == b.value and a.key.is_before(b.key)))
+  ranked.map(entry => Record { address: Address.of(entry.key), bytes: entry.value })
+}
+
+type Step = add(List<Block>) | withdraw(position: u8) | record(Spot, bytes: u16)
+
+fn apply(step: Step, edit tally: Tally, edit model: Model) {
+  match step {
+    :add(blocks) => {
+      tally.add_prefixes(blocks.map(block => block.prefix()))
+      for block in blocks { model.listed.push_unique(block.network()) }
+    }
+    :withdraw(_) if model.listed.is_empty() => {
+      expect tally.withdraw(prefix("0.0.0.0/0")) fails NotListed { .. }
+    }
+    :withdraw(position) => {
+      gone = model.listed.remove(Int(position) % model.listed.size)
+      tally.withdraw(prefix("{gone}"))
+      expect tally.direct(prefix("{gone}")) is none
+    }
+    :record(spot, bytes) => {
+      tally.add_record(Record { address: spot.address(), bytes })
+      model.records.push((spot.raw(), bytes))
+    }
+  }
+}
+
+fn expect_same_children(tally: Tally, model: Model, parent: Net?, limit: Size) {
+  expected = model.children(parent).map(child => ("{child}", model.rollup(child)))
+  asked = parent.map(network => prefix("{network}"))
+  expect tally.children(asked).map(child => ("{child.prefix}", child.bytes)) == expected
+  expect tally.heaviest_children(asked, limit).map(child => ("{child.prefix}", child.bytes))
+    == expected.sorted_by(((_, bytes)) => -bytes).first_items(limit)
+}
+
+test "every answer matches the model's" (steps: List<Step>, probe: Block, limit: u8) {
+  var tally = Tally.new(), model = Model {}
+  for step in steps { apply(step, edit tally, edit model) }
+
+  expect tally.total() == model.records.sum(((_, bytes)) => bytes)
+  expect tally.unmatched() == model.direct(none)
+  expect tally.heaviest_unmatched(limit) == model.ranked_unmatched().first_items(limit)
+  expect_same_children(tally, model, none, limit)
+  for network in model.listed {
+    expect tally.direct(prefix("{network}")) == model.direct(network)
+    expect tally.rollup(prefix("{network}")) == model.rollup(network)
+    expect_same_children(tally, model, network, limit)
+  }
+
+  expect tally.longest_match(probe.spot.address())
+    == model.longest_match(probe.spot.raw()).map(network => prefix("{network}"))
+
+  // A prefix has the same rollup whether or not it's listed.
+  model.listed.push_unique(probe.network())
+  expect tally.rollup(probe.prefix()) == model.rollup(probe.network())
+  expect_same_children(tally, model, probe.network(), limit)
+}
