@@ -1,5 +1,6 @@
 must be proved
 
+import ./lines
 import ./rollups
 
 fn main() {}

@@ -1,0 +1,39 @@
+import addr
+import ./helpers { prefix, record }
+
+test "a blank line or a comment holds nothing" {
+  line = each("", " \t", "# 10.0.0.1 5", "  #")
+  expect parse_prefix(line) is none and parse_record(line) is none
+}
+
+test "a prefix may have space and a comment around it" {
+  expect parse_prefix(each("10.0.0.0/8", " 10.0.0.0/8\t# Acme")) == prefix("10.0.0.0/8")
+  expect parse_prefix(each("10.1.0.0/8", "10.0.0.0/8 11.0.0.0/8", "Acme")) fails :bad_prefix
+}
+
+test "a record reads back" (address: addr.Addr, bytes: ByteCount) {
+  separator = each(" ", "\t", ",", " , ", "   ")
+  expect parse_record("{address}{separator}{bytes}") == record("{address}", bytes)
+}
+
+test "a record without a whole address is refused" {
+  line = each("address,bytes", "10.0.0 5", "10.0.0.0/8 5", "010.0.0.1 5", "10.0.0.1:80 5", ",5")
+  expect parse_record(line) fails :bad_address
+}
+
+test "a count is never read in part" {
+  count = each("", "-5", "+5", "1,500", "1 500", "1.5", "5k", ",,5", "9223372036854775808")
+  expect parse_record("10.0.0.1 {count}") fails :bad_count
+  expect parse_record("::1 9223372036854775807 # the most") == record("::1", Int.max_value())
+}
+
+test "a comment can't hide lines that end in a bare CR" {
+  expect parse_record("# flows\r10.0.0.1 5\r") fails :bad_address
+  expect parse_record("10.0.0.1 5 # first\r10.0.0.2 5") fails :bad_count
+  expect parse_prefix("# blocks\r10.0.0.0/8") fails :bad_prefix
+}
+
+test "no line causes a panic" (line: List<u8>) {
+  _ = parse_record(line) catch _ { none }
+  _ = parse_prefix(line) catch _ { none }
+}
