@@ -1,6 +1,6 @@
 must be proved
 
 import ./lines
-import ./rollups
+import ./outline
 
 fn main() {}
