@@ -164,6 +164,12 @@ pub Prefix is Shown {
   fn text(self) -> Text { "{address_text(@family, @first)}/{@length}" }
 }
 
+pub Prefix is FromText {
+  misfit = "must be a prefix such as 10.0.0.0/8, with no bits set past its length"
+
+  fn read(text: Str) -> Prefix? { Prefix.parse(text) }
+}
+
 fn address_text(family: Family, number: U128) -> Text {
   address: addr.Addr = match family {
     :v4 => :v4(u32(number.low))
