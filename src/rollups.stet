@@ -211,6 +211,10 @@ pub fn Tally.heaviest_children(self, parent: Prefix?, limit: Size) -> List<Subto
   spec all = @children(parent)
   claim result.size == min(limit, all.size)
   claim every child in result { all.has(child) }
+  claim every later in 0..result.size {
+    every earlier in 0..later { result[earlier] != result[later] }
+  }
+
   claim every at in 1..result.size { result[at - 1].bytes >= result[at].bytes }
   claim every child in all {
     result.has(child) or every kept in result { kept.bytes >= child.bytes }
