@@ -64,6 +64,7 @@ pub proof fn same_input_same_answers(a: Tally, b: Tally, prefix: Prefix) {
   claim a.total() == b.total() and a.rollup(prefix) == b.rollup(prefix)
   claim a.direct(prefix) == b.direct(prefix) and a.unmatched() == b.unmatched()
 
+  // Each address has the same owner in both, whether that's a prefix or the unmatched bucket.
   same_owned_bytes(a, b, prefix)
   same_owned_bytes(a, b, none)
 }

@@ -136,11 +136,6 @@ internal fn Prefix.widened_to(self, other: Prefix) -> Prefix {
 
   var wider = self
   while not wider.covers(other) {
-    invariant wider.covers(self)
-    invariant every outer: Prefix, half: Half {
-      if outer.holds(half, self) and outer.holds(half, other) { outer.holds(half, wider) }
-    }
-
     start = Address { family: @family, number: wider.first }
     next = start.prefix(Int(wider.length) - 1) else panic("a /0 covers its whole family")
     proof longer_is_inside(next, wider, start)

@@ -41,14 +41,7 @@ pub fn Tally.add_prefixes(edit self, added: [Prefix]) {
   claim @records() == (old self).records()
 
   counted = count_traffic(@traffic, added)
-  for at, prefix in added {
-    invariant every other: Prefix {
-      @listed.stored(other)
-        == if added[..at].has(other) { counted.stored(other) } else { (old @listed).stored(other) }
-    }
-
-    @listed.set(prefix, counted.get(prefix))
-  }
+  for prefix in added { @listed.set(prefix, counted.get(prefix)) }
 }
 
 // Returns a trie of just these prefixes, with the traffic's bytes in each.

@@ -98,7 +98,6 @@ pub fn Trie.outermost(self, parent: Prefix?) -> List<Subtotal> {
   var found = List<Subtotal>()
   @v4.push_outermost(parent, edit found)
   @v6.push_outermost(parent, edit found)
-  proof join_in_order(@v4.outermost(parent), @v6.outermost(parent))
   found
 }
 

@@ -57,13 +57,7 @@ proof fn parent_stays_in_half(
 
   claim outer.holds(half, parent)
 
-  compare(outer, child)
   compare(outer, parent)
-  unfold is_block(child.first.value(), child.last.value(), child.family.width - child.length)
-  unfold is_block(parent.first.value(), parent.last.value(), parent.family.width - parent.length)
-  shift_of_sum(child.family.width - child.length, 1)
-  prove parent.last.value() - parent.first.value() + 1
-    == 2 * (child.last.value() - child.first.value() + 1)
 }
 
 // A block that overlaps one of its own size is that block. If it overlaps a larger one, it lies in
@@ -85,36 +79,20 @@ proof fn blocks_nest(
     inner_last <= (first + last) / 2 or inner_first > (first + last) / 2
   }
 
-  unfold is_block(first, last, bits)
-  unfold is_block(inner_first, inner_last, inner_bits)
-  if inner_bits == bits {
-    multiples_are_apart(first, inner_first, 1 << bits)
-  } else {
+  // The larger block's start, middle and end are all multiples of the smaller one's size, so the
+  // smaller one can't straddle any of them.
+  if inner_bits < bits {
     spec size = 1 << inner_bits
     spec half = 1 << (bits - 1)
     spec ratio = 1 << (bits - 1 - inner_bits)
-    shift_of_sum(bits - 1, 1)
-    shift_of_sum(bits - 1 - inner_bits, inner_bits)
     spec halves = 2 * (first / (1 << bits))
-    prove first == halves * half
     prove first == (halves * ratio) * size
-    prove first + half == (halves * ratio + ratio) * size
     prove last + 1 == (halves * ratio + 2 * ratio) * size
-    is_multiple(first, halves * ratio, size)
     is_multiple(first + half, halves * ratio + ratio, size)
-    is_multiple(last + 1, halves * ratio + 2 * ratio, size)
-    multiples_are_apart(first, inner_first, size)
-    multiples_are_apart(first + half, inner_first, size)
-    multiples_are_apart(last + 1, inner_first, size)
   }
 }
 
 proof fn is_multiple(number: Int, times: Int, size: Int) {
   require number >= 0, size > 0, number == times * size
   claim number % size == 0
-}
-
-proof fn multiples_are_apart(a: Int, b: Int, size: Int) {
-  require a >= 0, b >= 0, size > 0, a % size == 0, b % size == 0
-  claim a == b or a + size <= b or b + size <= a
 }

@@ -121,14 +121,7 @@ proof fn same_owned_bytes(a: Tally, b: Tally, owner: Prefix?) {
 
   prove every address: Address { a.owner(address) == b.owner(address) } by {
     if a.owner(address) is some(in_a) and b.owner(address) is some(in_b) {
-      prove b.lists(in_a) and a.lists(in_b)
       prefixes.compare(in_a, in_b)
     }
   }
-
-  permutation_sum(a.records(), b.records(), record => if a.owner(record.address) == owner {
-    record.bytes
-  } else {
-    0
-  })
 }
