@@ -22,3 +22,17 @@
    whatever was added or withdrawn on the way.
 6. Trimming the tree hides no bytes. The lines under a line add up to it.
 7. Input that can't be counted is refused, and is never skipped or counted in part.
+
+## Other rules
+- A prefix with bits set past its length, such as 10.1.0.0/8, is refused and not rounded. A bare
+  address is a prefix of that one address.
+- A prefix that's listed twice counts once. A record that appears twice counts twice, since two flows
+  can look alike.
+- Withdrawing a prefix that isn't listed is an error. The command applies every `--add` before any
+  `--withdraw`.
+- A prefix that isn't listed has a rollup and children, but no direct bytes. In the tree, what its
+  children leave is called "other".
+- Equal weights are ranked by address, with IPv4 first.
+- The tree leaves out a "direct" or "other" line that would be 0, and a "direct" line that would only
+  repeat a prefix with no children. Shares are of its first line.
+- The command stops at the first bad line, such as a CSV header, names it, and prints no tree.
