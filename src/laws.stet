@@ -68,3 +68,22 @@ pub proof fn same_input_same_answers(a: Tally, b: Tally, prefix: Prefix) {
   same_owned_bytes(a, b, prefix)
   same_owned_bytes(a, b, none)
 }
+
+// The same goes for the children of any prefix, and for their ranking, down to the order of ties.
+pub proof fn same_input_same_children(a: Tally, b: Tally, parent: Prefix?, limit: Size) {
+  require is_permutation(a.records(), b.records())
+  require every other: Prefix { a.lists(other) == b.lists(other) }
+
+  claim a.children(parent) == b.children(parent)
+  claim a.heaviest_children(parent, limit) == b.heaviest_children(parent, limit)
+
+  children_carry_over(a, b, parent, a.children(parent), b.children(parent))
+  children_carry_over(b, a, parent, b.children(parent), a.children(parent))
+  same_members_sorted(a.children(parent), b.children(parent), (x, y) => x.prefix.precedes(y.prefix))
+  rankings_agree(
+    a.heaviest_children(parent, limit),
+    b.heaviest_children(parent, limit),
+    limit,
+    child_outranks,
+  )
+}

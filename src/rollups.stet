@@ -213,10 +213,28 @@ pub fn Tally.heaviest_children(self, parent: Prefix?, limit: Size) -> List<Subto
     result.has(child) or every kept in result { kept.bytes >= child.bytes }
   }
 
+  // A tie goes to the lower address, both in the order and in which are left out.
+  claim result.strictly_sorted(child_outranks)
+  claim every child in all { is_kept_or_beaten(result, limit, child, child_outranks) }
+
   var ranked = @children(parent)
   ranked.sort_with((a, b) => a.bytes > b.bytes)
   ranked.truncate(limit)
   ranked
+}
+
+pub spec fn child_outranks(a: Subtotal, b: Subtotal) -> Bool {
+  a.bytes > b.bytes or (a.bytes == b.bytes and a.prefix.precedes(b.prefix))
+}
+
+// Whether an item is in a ranking, or else the ranking is full of items that outrank it.
+pub spec fn is_kept_or_beaten<T: Exact>(
+  ranked: [T],
+  limit: Int,
+  item: T,
+  outranks: fn(T, T) -> Bool,
+) -> Bool {
+  ranked.has(item) or (ranked.size == limit and every kept in ranked { outranks(kept, item) })
 }
 
 // Returns at most `limit` of the addresses that are outside every listed prefix, each with its

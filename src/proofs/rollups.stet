@@ -1,22 +1,26 @@
-// Why the bytes that a prefix's children leave over are just those whose longest match it is.
+// The lemmas behind the claims in rollups.stet and laws.stet.
 
 part of rollups
 
+// All that `Tally.children` claims of its result.
+spec fn are_children(tally: Tally, parent: Prefix?, children: [Subtotal]) -> Bool {
+  are_in_order(children)
+    and (every child in children {
+      tally.lists(child.prefix)
+        and is_inside(child.prefix, parent)
+        and child.bytes == record_bytes_in(tally.records(), child.prefix)
+    })
+    and every prefix: Prefix {
+      if tally.lists(prefix) and is_inside(prefix, parent) {
+        any child in children { child.prefix.covers(prefix) }
+      }
+    }
+}
+
+// The bytes that a prefix's children leave over are just those whose longest match it is.
 proof fn children_leave_owned(tally: Tally, parent: Prefix?, children: [Subtotal]) {
   require if parent is some(prefix) { tally.lists(prefix) }
-  require every child in children {
-    tally.lists(child.prefix)
-      and is_inside(child.prefix, parent)
-      and child.bytes == record_bytes_in(tally.records(), child.prefix)
-  }
-
-  require every prefix: Prefix {
-    if tally.lists(prefix) and is_inside(prefix, parent) {
-      any child in children { child.prefix.covers(prefix) }
-    }
-  }
-
-  require are_in_order(children)
+  require are_children(tally, parent, children)
 
   claim tally.bytes_owned_by(parent) + children.sum(child => child.bytes)
     == tally.records().sum(record => bytes_if_in(record, parent))
@@ -123,5 +127,53 @@ proof fn same_owned_bytes(a: Tally, b: Tally, owner: Prefix?) {
     if a.owner(address) is some(in_a) and b.owner(address) is some(in_b) {
       prefixes.compare(in_a, in_b)
     }
+  }
+}
+
+proof fn children_carry_over(
+  a: Tally,
+  b: Tally,
+  parent: Prefix?,
+  ours: [Subtotal],
+  theirs: [Subtotal],
+) {
+  require is_permutation(a.records(), b.records())
+  require every other: Prefix { a.lists(other) == b.lists(other) }
+  require are_children(a, parent, ours), are_children(b, parent, theirs)
+
+  claim every child in ours { theirs.has(child) }
+
+  prove every child in ours { theirs.has(child) } by {
+    prove b.lists(child.prefix)
+    if theirs.first_where(other => other.prefix.covers(child.prefix)) is some(other) {
+      prove a.lists(other.prefix)
+      if ours.first_where(outer => outer.prefix.covers(other.prefix)) is some(outer) {
+        prove outer == child
+        prefixes.compare(child.prefix, other.prefix)
+        permutation_sum(
+          a.records(),
+          b.records(),
+          record => if child.prefix.contains(record.address) { record.bytes } else { 0 },
+        )
+      }
+    }
+  }
+}
+
+// Two rankings are the same if neither has an item that the other should have kept.
+proof fn rankings_agree<T: Exact>(a: [T], b: [T], limit: Int, outranks: fn(T, T) -> Bool) {
+  require a.size <= limit, a.strictly_sorted(outranks)
+  require b.size <= limit, b.strictly_sorted(outranks)
+  require every x in a { is_kept_or_beaten(b, limit, x, outranks) }
+  require every y in b { is_kept_or_beaten(a, limit, y, outranks) }
+  require every x in a {
+    every y in b { not (outranks(x, y) and outranks(y, x)) }
+  }
+
+  claim identical(a, b)
+
+  if a.size > 0 and b.size > 0 {
+    prove identical(a[0], b[0])
+    rankings_agree(a[1..], b[1..], limit - 1, outranks)
   }
 }
