@@ -87,3 +87,19 @@ pub proof fn same_input_same_children(a: Tally, b: Tally, parent: Prefix?, limit
     child_outranks,
   )
 }
+
+// And for where each address's bytes go, and the list of the addresses that go nowhere.
+pub proof fn same_input_same_addresses(a: Tally, b: Tally, address: Address, limit: Size) {
+  require is_permutation(a.records(), b.records())
+  require every other: Prefix { a.lists(other) == b.lists(other) }
+
+  claim a.longest_match(address) == b.longest_match(address)
+  claim a.heaviest_unmatched(limit) == b.heaviest_unmatched(limit)
+
+  same_owner(a, b, address)
+  prove every entry: Record { a.is_unmatched_total(entry) == b.is_unmatched_total(entry) } by {
+    same_unmatched_total(a, b, entry)
+  }
+
+  rankings_agree(a.heaviest_unmatched(limit), b.heaviest_unmatched(limit), limit, address_outranks)
+}

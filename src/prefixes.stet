@@ -51,6 +51,11 @@ pub fn Address.of(address: addr.Addr) -> Address {
 
 pub fn Address.parse(text: [u8]) -> Address? { Address.of(try addr.parse(text)) }
 
+// Whether this address is lower than `other`. IPv4 comes before IPv6.
+pub spec fn Address.precedes(self, other: Address) -> Bool {
+  if @family == other.family { @number < other.number } else { @family == :v4 }
+}
+
 // Returns the prefix of this length that contains the address, or none if its family has no such
 // length.
 pub fn Address.prefix(self, length: Int) -> Prefix? {

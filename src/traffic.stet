@@ -21,6 +21,22 @@ internal type Traffic {
   claim every prefix: Prefix {
     entry_bytes_in(@by_address.entry_list(), prefix) == record_bytes_in(@records, prefix)
   }
+  claim every address: Address {
+    if @by_address.get(address) is some(bytes) {
+      has_address(@records, address) and bytes == record_bytes_at(@records, address)
+    } else {
+      not has_address(@records, address) and record_bytes_at(@records, address) == 0
+    }
+  }
+
+pub spec fn has_address(records: [Record], address: Address) -> Bool {
+  any record in records { record.address == address }
+}
+
+// The bytes of the records that have this address.
+pub spec fn record_bytes_at(records: [Record], address: Address) -> Int {
+  records.sum(record => if record.address == address { record.bytes } else { 0 })
+}
 
 // The bytes of the records whose address is in the prefix.
 pub spec fn record_bytes_in(records: [Record], prefix: Prefix) -> Int {

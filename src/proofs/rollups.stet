@@ -124,10 +124,27 @@ proof fn same_owned_bytes(a: Tally, b: Tally, owner: Prefix?) {
   claim a.bytes_owned_by(owner) == b.bytes_owned_by(owner)
 
   prove every address: Address { a.owner(address) == b.owner(address) } by {
-    if a.owner(address) is some(in_a) and b.owner(address) is some(in_b) {
-      prefixes.compare(in_a, in_b)
-    }
+    same_owner(a, b, address)
   }
+}
+
+proof fn same_owner(a: Tally, b: Tally, address: Address) {
+  require every other: Prefix { a.lists(other) == b.lists(other) }
+
+  claim a.owner(address) == b.owner(address)
+
+  if a.owner(address) is some(in_a) and b.owner(address) is some(in_b) {
+    prefixes.compare(in_a, in_b)
+  }
+}
+
+proof fn same_unmatched_total(a: Tally, b: Tally, entry: Record) {
+  require is_permutation(a.records(), b.records())
+  require every other: Prefix { a.lists(other) == b.lists(other) }
+
+  claim a.is_unmatched_total(entry) == b.is_unmatched_total(entry)
+
+  same_owner(a, b, entry.address)
 }
 
 proof fn children_carry_over(
@@ -176,4 +193,45 @@ proof fn rankings_agree<T: Exact>(a: [T], b: [T], limit: Int, outranks: fn(T, T)
     prove identical(a[0], b[0])
     rankings_agree(a[1..], b[1..], limit - 1, outranks)
   }
+}
+
+proof fn unmatched_totals_add_up(tally: Tally, entries: [Record]) {
+  require entries.all_distinct(entry => entry.address)
+  require every entry in entries { tally.is_unmatched_total(entry) }
+
+  spec records = tally.records()
+  spec shown = entries.sum(entry => entry.bytes)
+  spec is_complete = every record in records {
+    if tally.owner(record.address) is none { has_address(entries, record.address) }
+  }
+
+  claim shown <= tally.bytes_owned_by(none)
+  claim if is_complete { shown == tally.bytes_owned_by(none) }
+
+  sum_by_rows_or_columns(
+    entries,
+    records,
+    (entry, record) => bytes_if_at(record, entry.address),
+    entry => entry.bytes,
+    record => entries.sum(entry => bytes_if_at(record, entry.address)),
+  )
+  prove every record in records {
+    entries.sum(entry => bytes_if_at(record, entry.address))
+      == if has_address(entries, record.address) { record.bytes } else { 0 }
+  } by {
+    at_one_at_most(entries, record)
+  }
+}
+
+spec fn bytes_if_at(record: Record, address: Address) -> Int {
+  if record.address == address { record.bytes } else { 0 }
+}
+
+proof fn at_one_at_most(entries: [Record], record: Record) {
+  require entries.all_distinct(entry => entry.address)
+
+  claim entries.sum(entry => bytes_if_at(record, entry.address))
+    == if has_address(entries, record.address) { record.bytes } else { 0 }
+
+  if entries.size > 0 { at_one_at_most(entries[..entries.size - 1], record) }
 }
