@@ -142,7 +142,7 @@ internal fn Prefix.widened_to(self, other: Prefix) -> Prefix {
   var wider = self
   while not wider.covers(other) {
     start = Address { family: @family, number: wider.first }
-    next = start.prefix(Int(wider.length) - 1) else panic("a /0 covers its whole family")
+    next = start.prefix(Int(wider.length) - 1) else never  // A /0 covers its whole family.
     proof longer_is_inside(next, wider, start)
     prove every outer: Prefix, half: Half {
       if outer.holds(half, wider) and outer.holds(half, other) { outer.holds(half, next) }
@@ -171,6 +171,8 @@ pub Prefix is FromText {
 }
 
 fn address_text(family: Family, number: U128) -> Text {
+  require number <= low_bits(family.width)
+
   address: addr.Addr = match family {
     :v4 => :v4(u32(number.low))
     :v6 => :v6(number.high, number.low)

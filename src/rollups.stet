@@ -2,6 +2,9 @@
 
 pub module
 
+// Once a record has been accepted, no sum in this module or those that it imports can overflow.
+must only panic explicitly
+
 part laws, proofs/rollups
 
 import ./prefixes { Address, Prefix }
@@ -34,6 +37,7 @@ pub fn Tally.new() -> Tally {
 // Lists some prefixes, which get their share of the records so far. Listing one twice does nothing.
 // Each call visits every address that's been seen, so pass all that you have at once.
 pub fn Tally.add_prefixes(edit self, added: [Prefix]) {
+  claim never panics except ["deep recursion"]
   claim every prefix: Prefix {
     @lists(prefix) == ((old self).lists(prefix) or added.has(prefix))
   }
@@ -53,15 +57,19 @@ fn count_traffic(seen: Traffic, added: [Prefix]) -> Trie {
   var counted = Trie.new()
   for at, prefix in added {
     invariant every other in added[..at] { counted.stored(other) == 0 }
+    invariant every other: Prefix { counted.stored(other) is none or counted.stored(other) == 0 }
 
     counted.set(prefix, 0)
   }
 
   for address, bytes in seen.by_address {
-    invariant every prefix in added {
-      counted.stored(prefix) is some(so_far)
-        and so_far + traffic.entry_bytes_in(_rest.entry_list(), prefix)
-          == record_bytes_in(seen.records, prefix)
+    invariant every prefix in added { counted.stored(prefix) is not none }
+    invariant every prefix: Prefix {
+      if counted.stored(prefix) is some(so_far) {
+        so_far >= 0
+          and so_far + traffic.entry_bytes_in(_rest.entry_list(), prefix)
+            == record_bytes_in(seen.records, prefix)
+      }
     }
 
     counted.count(address, bytes)
@@ -72,6 +80,8 @@ fn count_traffic(seen: Traffic, added: [Prefix]) -> Trie {
 
 // Takes a prefix off the list. It fails with NotListed if it isn't there.
 pub fn Tally.withdraw(edit self, prefix: Prefix) fails NotListed {
+  claim never panics except ["deep recursion"]
+
   spec before = old self
   claim fails == not before.lists(prefix)
   claim every other: Prefix { @lists(other) == (before.lists(other) and other != prefix) }
@@ -106,6 +116,7 @@ pub spec fn Tally.is_nearest_ancestor(self, ancestor: Prefix?, prefix: Prefix) -
 
 // Counts one record. It fails with TooManyBytes if the total wouldn't fit in an Int.
 pub fn Tally.add_record(edit self, record: Record) fails traffic.TooManyBytes {
+  claim never panics except ["deep recursion"]
   claim fails == ((old self).total() + record.bytes > Int.max_value())
   claim if fails {
     identical(self, old self)
@@ -128,6 +139,7 @@ pub fn Tally.total(self) -> Int {
 // Returns all the bytes in a prefix. If it isn't listed, this visits every address that's been
 // seen.
 pub fn Tally.rollup(self, prefix: Prefix) -> Int {
+  claim never panics except ["deep recursion"]
   claim result == record_bytes_in(@records(), prefix)
 
   @listed.get(prefix) else @traffic.bytes_in(prefix)
@@ -138,6 +150,7 @@ pub spec fn Tally.owner(self, address: Address) -> Prefix? { @listed.smallest(ad
 
 // Returns the longest listed prefix that contains the address, or none if there isn't one.
 pub fn Tally.longest_match(self, address: Address) -> Prefix? {
+  claim never panics except ["deep recursion"]
   claim result == @owner(address)
   claim if result is some(found) { @lists(found) and found.contains(address) }
   claim every other: Prefix {
@@ -154,6 +167,8 @@ pub fn Tally.longest_match(self, address: Address) -> Prefix? {
 // Returns the immediate children of any prefix, listed or not, in order of address. With no parent,
 // it returns the top-level prefixes.
 pub fn Tally.children(self, parent: Prefix?) -> List<Subtotal> {
+  claim never panics except ["deep recursion"]
+
   // Each is listed, is inside the parent and has its own rollup.
   claim every child in result {
     @lists(child.prefix)
@@ -181,26 +196,35 @@ pub spec fn Tally.bytes_owned_by(self, owner: Prefix?) -> Int {
 // Returns the bytes whose longest match is this prefix, or none if it isn't listed. These are the
 // ones to bill, since nested prefixes' rollups share bytes. It takes a step for each child.
 pub fn Tally.direct(self, prefix: Prefix) -> Int? {
+  claim never panics except ["deep recursion"]
   claim (result is not none) == @lists(prefix)
   claim if result is some(bytes) { bytes == @bytes_owned_by(prefix) }
 
   all = try @listed.get(prefix)
   inside = @children(prefix)
   proof children_leave_owned(self, prefix, inside)
+  proof running_sums_fit(inside)
+  prove 0 <= inside.sum(child => child.bytes) <= all
   all - inside.sum(child => child.bytes)
 }
 
 // Returns the bytes that are outside every listed prefix.
 pub fn Tally.unmatched(self) -> Int {
+  claim never panics except ["deep recursion"]
   claim result == @bytes_owned_by(none)
 
   top_level = @children(none)
   proof children_leave_owned(self, none, top_level)
+  proof running_sums_fit(top_level)
+  prove every child in top_level { child.bytes >= 0 }
+  prove 0 <= top_level.sum(child => child.bytes) <= @traffic.total
   @total() - top_level.sum(child => child.bytes)
 }
 
 // Returns at most `limit` of the parent's children, heaviest first. Ties are in order of address.
 pub fn Tally.heaviest_children(self, parent: Prefix?, limit: Size) -> List<Subtotal> {
+  claim never panics except ["deep recursion"]
+
   spec all = @children(parent)
   claim result.size == min(limit, all.size)
   claim every child in result { all.has(child) }
@@ -240,6 +264,8 @@ pub spec fn is_kept_or_beaten<T: Exact>(
 // Returns at most `limit` of the addresses that are outside every listed prefix, each with its
 // total, heaviest first. Ties are in order of address. This visits every address that's been seen.
 pub fn Tally.heaviest_unmatched(self, limit: Size) -> List<Record> {
+  claim never panics except ["deep recursion"]
+
   // Each is unmatched, has its own total and appears once.
   claim every entry in result { @is_unmatched_total(entry) }
   claim result.all_distinct(entry => entry.address)

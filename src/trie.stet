@@ -44,6 +44,10 @@ pub fn Trie.set(edit self, prefix: Prefix, bytes: Int?) {
 
 // Adds bytes to the count of each prefix that contains the address.
 pub fn Trie.count(edit self, address: Address, bytes: Int) {
+  proved require every prefix: Prefix {
+    if @stored(prefix) is some(count) and prefix.contains(address) { has_room(count, bytes) }
+  }
+
   claim every prefix: Prefix {
     is_counted(
       @stored(prefix),
@@ -56,6 +60,10 @@ pub fn Trie.count(edit self, address: Address, bytes: Int) {
     :v4 => @v4.count(address, bytes)
     :v6 => @v6.count(address, bytes)
   }
+}
+
+pub spec fn has_room(count: Int, bytes: Int) -> Bool {
+  Int.min_value() <= count + bytes <= Int.max_value()
 }
 
 // Whether a count has grown by `bytes`, or else is still missing.
@@ -189,6 +197,10 @@ fn node_covering(take branch: Branch, prefix: Prefix) -> Node {
 }
 
 fn Branch.count(edit self, address: Address, bytes: Int) {
+  proved require every prefix: Prefix {
+    if @stored(prefix) is some(count) and prefix.contains(address) { has_room(count, bytes) }
+  }
+
   claim every prefix: Prefix {
     is_counted(
       @stored(prefix),

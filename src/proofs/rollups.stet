@@ -235,3 +235,12 @@ proof fn at_one_at_most(entries: [Record], record: Record) {
 
   if entries.size > 0 { at_one_at_most(entries[..entries.size - 1], record) }
 }
+
+// If a sum of rollups fits in an Int, so does each step on the way to it.
+internal proof fn running_sums_fit(subtotals: [Subtotal]) {
+  require every subtotal in subtotals { subtotal.bytes >= 0 }
+
+  claim every n in 0..=subtotals.size {
+    0 <= subtotals[..n].sum(subtotal => subtotal.bytes) <= subtotals.sum(subtotal => subtotal.bytes)
+  }
+}
