@@ -1,6 +1,7 @@
 // The flow-rollup command. It's the only module that reads files or prints.
 
 must be proved
+must terminate
 
 import cli
 import io

@@ -36,6 +36,8 @@ fn total_line(tally: Tally, trim: Trim) -> Line {
 }
 
 fn prefix_line(tally: Tally, prefix: Prefix, trim: Trim) -> Line {
+  decreases 2 * trim.depth
+
   direct = tally.direct(prefix)
   label = if direct is none { "{prefix} (not listed)" } else { "{prefix}" }
   var line = Line { label, bytes: tally.rollup(prefix) }
@@ -58,6 +60,8 @@ fn prefix_line(tally: Tally, prefix: Prefix, trim: Trim) -> Line {
 }
 
 fn child_lines(tally: Tally, parent: Prefix?, trim: Trim) -> List<Line> {
+  decreases 2 * trim.depth + 1
+
   ranked = tally.heaviest_children(parent, Size.largest())
   var lines = ranked.first_items(trim.top).map(child => prefix_line(tally, child.prefix, trim))
   trimmed = ranked[lines.size..]

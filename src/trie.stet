@@ -142,6 +142,7 @@ fn Branch.get(self, prefix: Prefix) -> Int? {
 }
 
 fn Branch.set(edit self, prefix: Prefix, bytes: Int?) {
+  decreases @steps_to(prefix)
   proved require if self is :node(top) { top.prefix.family == prefix.family }
   claim self is :node(top) and top.prefix.family == prefix.family
   claim every other: Prefix {
@@ -166,6 +167,13 @@ fn Branch.set(edit self, prefix: Prefix, bytes: Int?) {
   self = :node(node)
 }
 
+// A limit on the steps down to a prefix's place. Each node has a longer prefix than the one above
+// it, and one that doesn't cover the prefix is the last.
+spec fn Branch.steps_to(self, prefix: Prefix) -> Int {
+  :node(top) = self else return 0
+  if top.prefix.covers(prefix) { 130 - top.prefix.length } else { 1 }
+}
+
 // Whether the branch can hang below this half of `outer`.
 spec fn Branch.fits(self, outer: Prefix, half: Half) -> Bool {
   if self is :node(top) { outer.holds(half, top.prefix) } else { true }
@@ -175,6 +183,9 @@ spec fn Branch.fits(self, outer: Prefix, half: Half) -> Bool {
 fn node_covering(take branch: Branch, prefix: Prefix) -> Node {
   proved require if branch is :node(top) { top.prefix.family == prefix.family }
   claim result.prefix.covers(prefix)
+  spec steps = (old branch).steps_to(prefix)
+  claim if result.prefix.holds(:lower, prefix) { result.lower.steps_to(prefix) < steps }
+  claim if result.prefix.holds(:upper, prefix) { result.upper.steps_to(prefix) < steps }
   claim every other: Prefix {
     Branch.node(result).stored(other) == (old branch).stored(other)
   }
