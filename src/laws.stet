@@ -17,6 +17,13 @@ pub proof fn child_never_exceeds_parent(tally: Tally, parent: Prefix, child: Pre
   claim 0 <= tally.rollup(child) <= tally.rollup(parent) <= tally.total()
 }
 
+// Nor do all the children of a prefix together, even if it isn't listed.
+pub proof fn children_never_exceed_parent(tally: Tally, parent: Prefix) {
+  claim 0 <= tally.children(parent).sum(child => child.bytes) <= tally.rollup(parent)
+
+  children_hold_their_records(tally, parent, tally.children(parent))
+}
+
 // The top-level rollups and the unmatched bucket add up to the input.
 pub proof fn no_byte_is_lost(tally: Tally) {
   claim tally.children(none).sum(child => child.bytes) + tally.unmatched()

@@ -2,6 +2,7 @@
 
 must be proved
 must terminate
+must only panic explicitly
 
 import cli
 import io

@@ -5,89 +5,140 @@ pub module
 
 import unicode
 import ./prefixes { Prefix }
-import ./rollups { Tally }
+import ./rollups { Subtotal, Tally }
+import ./traffic { record_bytes_in }
 
 // `top` is how many children to name under each line, and `depth` is how many levels to show.
 pub data Trim { top: Size, depth: Size }
 
 type Line { label: Text, bytes: Int, parts: List<Line> = [] }
+  // Trimming hides no bytes. The lines under a line add up to it.
+  claim @bytes >= 0 and (@parts.is_empty() or @parts.sum(part => part.bytes) == @bytes)
 
 // Draws the tree under any prefix, or with none the whole tree. Shares are of its first line.
 pub fn draw(tally: Tally, root: Prefix?, trim: Trim) -> Text {
-  first = if root is some(prefix) {
-    prefix_line(tally, prefix, trim)
-  } else {
-    total_line(tally, trim)
-  }
-
+  first = first_line(tally, root, trim)
   var rows: List<List<Text>> = [["bytes", "share", "prefix"]]
   push_rows(edit rows, first, whole: first.bytes, branch: "", indent: "")
   unicode.format_table(rows, [:right, :right])
 }
 
-fn total_line(tally: Tally, trim: Trim) -> Line {
-  var line = Line { label: "total", bytes: tally.total() }
-  if trim.depth > 0 {
-    line.parts = child_lines(tally, none, trim.one_level_down())
-    line.parts.push(unmatched_line(tally, trim.one_level_down()))
-  }
+fn first_line(tally: Tally, root: Prefix?, trim: Trim) -> Line {
+  claim result.bytes == if root is some(prefix) { tally.rollup(prefix) } else { tally.total() }
 
-  line
+  if root is some(prefix) { prefix_line(tally, prefix, trim) } else { total_line(tally, trim) }
+}
+
+fn total_line(tally: Tally, trim: Trim) -> Line {
+  claim result.parts.is_empty() == (trim.depth == 0)
+
+  if trim.depth == 0 { return Line { label: "total", bytes: tally.total() } }
+
+  var parts = child_lines(tally, none, trim.one_level_down())
+  parts.push(unmatched_line(tally, trim.one_level_down()))
+  proof rollups.no_byte_is_lost(tally)
+  Line { label: "total", bytes: tally.total(), parts }
 }
 
 fn prefix_line(tally: Tally, prefix: Prefix, trim: Trim) -> Line {
   decreases 2 * trim.depth
+  claim result.bytes == record_bytes_in(tally.records(), prefix)
+  claim if tally.lists(prefix) { result.label == "{prefix}" }
+  claim result.parts.is_empty() == (trim.depth == 0 or tally.children(prefix).is_empty())
 
   direct = tally.direct(prefix)
   label = if direct is none { "{prefix} (not listed)" } else { "{prefix}" }
-  var line = Line { label, bytes: tally.rollup(prefix) }
-  if trim.depth > 0 {
-    line.parts = child_lines(tally, prefix, trim.one_level_down())
-  }
+  rollup = tally.rollup(prefix)
+  if trim.depth == 0 { return Line { label, bytes: rollup } }
 
-  if line.parts.is_empty() { return line }
+  var parts = child_lines(tally, prefix, trim.one_level_down())
+  if parts.is_empty() { return Line { label, bytes: rollup } }
 
   // A prefix that isn't listed has no direct bytes. What its children leave belongs to a listed
   // prefix around it, or is unmatched.
+  proof rollups.children_never_exceed_parent(tally, prefix)
+  prove every part in parts { part.bytes >= 0 }
+  prove 0 <= parts.sum(part => part.bytes) <= rollup
   rest = if direct is some(bytes) {
+    proof rollups.parent_is_sum_of_parts(tally, prefix)
     Line { label: "direct", bytes }
   } else {
-    Line { label: "other", bytes: line.bytes - line.parts.sum(part => part.bytes) }
+    Line { label: "other", bytes: rollup - parts.sum(part => part.bytes) }
   }
 
-  if rest.bytes > 0 { line.parts.push(rest) }
-  line
+  if rest.bytes > 0 { parts.push(rest) }
+  Line { label, bytes: rollup, parts }
 }
 
 fn child_lines(tally: Tally, parent: Prefix?, trim: Trim) -> List<Line> {
   decreases 2 * trim.depth + 1
+  spec children = tally.children(parent)
+  claim result.sum(line => line.bytes) == children.sum(child => child.bytes)
+
+  // The heaviest are named, each beside its own rollup, and the rest share one line.
+  spec heaviest = tally.heaviest_children(parent, Size.largest())
+  claim result.size == min(children.size, trim.top + 1)
+  claim every at in 0..min(heaviest.size, trim.top) {
+    result[at].shows(heaviest[at].prefix, heaviest[at].bytes)
+  }
 
   ranked = tally.heaviest_children(parent, Size.largest())
-  var lines = ranked.first_items(trim.top).map(child => prefix_line(tally, child.prefix, trim))
+  var lines = List<Line>()
+  for at, child in ranked.first_items(trim.top) {
+    invariant lines.size == at
+    invariant every done in 0..at { lines[done].shows(ranked[done].prefix, ranked[done].bytes) }
+    invariant lines.sum(line => line.bytes) == ranked[..at].sum(each => each.bytes)
+
+    lines.push(prefix_line(tally, child.prefix, trim))
+  }
+
   trimmed = ranked[lines.size..]
   if not trimmed.is_empty() {
     label = trimmed.size.with_noun("more prefix", "more prefixes")
-    lines.push(Line { label, bytes: trimmed.sum(child => child.bytes) })
+    lines.push(Line { label, bytes: bytes_of(trimmed) })
   }
 
   lines
 }
 
-fn unmatched_line(tally: Tally, trim: Trim) -> Line {
-  var line = Line { label: "unmatched", bytes: tally.unmatched() }
-  if trim.depth == 0 { return line }
+fn bytes_of(subtotals: [Subtotal]) -> Int {
+  proved require every subtotal in subtotals { subtotal.bytes >= 0 }
+  proved require subtotals.sum(subtotal => subtotal.bytes) <= Int.max_value()
 
-  heaviest = tally.heaviest_unmatched(trim.top)
-  line.parts = heaviest.map(each => Line { label: "{each.address}", bytes: each.bytes })
-  rest = line.bytes - heaviest.sum(each => each.bytes)
-  if rest > 0 {
-    line.parts.push(Line { label: "other addresses", bytes: rest })
-  }
-
-  line
+  subtotals.sum(subtotal => subtotal.bytes)
 }
 
-fn Trim.one_level_down(self) -> Trim { Trim { ..self, depth: @depth - 1 } }
+spec fn Line.shows(self, prefix: Prefix, bytes: Int) -> Bool {
+  @label == "{prefix}" and @bytes == bytes
+}
+
+fn unmatched_line(tally: Tally, trim: Trim) -> Line {
+  claim result.bytes == tally.bytes_owned_by(none)
+
+  // The heaviest addresses are named, each beside its own total.
+  claim if trim.depth > 0 {
+    every at, each in tally.heaviest_unmatched(trim.top) {
+      result.parts.get(at) is some(part)
+        and part.label == "{each.address}"
+        and part.bytes == each.bytes
+    }
+  }
+
+  bytes = tally.unmatched()
+  if trim.depth == 0 { return Line { label: "unmatched", bytes } }
+
+  heaviest = tally.heaviest_unmatched(trim.top)
+  var parts = heaviest.map(each => Line { label: "{each.address}", bytes: each.bytes })
+  rest = bytes - heaviest.sum(each => each.bytes)
+  if rest > 0 { parts.push(Line { label: "other addresses", bytes: rest }) }
+  Line { label: "unmatched", bytes, parts }
+}
+
+fn Trim.one_level_down(self) -> Trim {
+  require @depth > 0
+
+  Trim { ..self, depth: @depth - 1 }
+}
 
 // `branch` goes before this line's label, and `indent` before the branches of the lines under it.
 fn push_rows(edit rows: List<List<Text>>, line: Line, whole: Int, branch: Str, indent: Str) {

@@ -241,7 +241,15 @@ pub fn Tally.heaviest_children(self, parent: Prefix?, limit: Size) -> List<Subto
   claim result.strictly_sorted(child_outranks)
   claim every child in all { is_kept_or_beaten(result, limit, child, child_outranks) }
 
+  // With room for them all, none of their bytes is lost, and they can be added up safely.
+  spec shown = result.sum(child => child.bytes)
+  claim if limit >= all.size {
+    shown == all.sum(child => child.bytes) and shown <= Int.max_value()
+  }
+
   var ranked = @children(parent)
+  proof children_hold_their_records(self, parent, ranked)
+  prove ranked.sum(child => child.bytes) <= @traffic.total
   ranked.sort_with((a, b) => a.bytes > b.bytes)
   ranked.truncate(limit)
   ranked

@@ -25,24 +25,43 @@ proof fn children_leave_owned(tally: Tally, parent: Prefix?, children: [Subtotal
   claim tally.bytes_owned_by(parent) + children.sum(child => child.bytes)
     == tally.records().sum(record => bytes_if_in(record, parent))
 
+  children_hold_their_records(tally, parent, children)
+  prove every record in tally.records() {
+    bytes_if_in_any(record, children)
+        + (if tally.owner(record.address) == parent { record.bytes } else { 0 })
+      == bytes_if_in(record, parent)
+  } by {
+    if tally.owner(record.address) is some(owner) and parent is some(outer) {
+      prefixes.compare(owner, outer)
+    }
+  }
+}
+
+// Children don't overlap, so their rollups add up to the records that are in any of them.
+proof fn children_hold_their_records(tally: Tally, parent: Prefix?, children: [Subtotal]) {
+  require are_children(tally, parent, children)
+
   spec records = tally.records()
+  claim children.sum(child => child.bytes)
+    == records.sum(record => bytes_if_in_any(record, children))
+
+  prove every record in records {
+    children.sum(child => bytes_if_in(record, child.prefix)) == bytes_if_in_any(record, children)
+  } by {
+    in_one_at_most(children, record)
+  }
+
   sum_by_rows_or_columns(
     children,
     records,
     (child, record) => bytes_if_in(record, child.prefix),
     child => child.bytes,
-    record => children.sum(child => bytes_if_in(record, child.prefix)),
+    record => bytes_if_in_any(record, children),
   )
-  prove every record in records {
-    children.sum(child => bytes_if_in(record, child.prefix))
-        + (if tally.owner(record.address) == parent { record.bytes } else { 0 })
-      == bytes_if_in(record, parent)
-  } by {
-    in_one_at_most(children, record)
-    if tally.owner(record.address) is some(owner) and parent is some(outer) {
-      prefixes.compare(owner, outer)
-    }
-  }
+}
+
+spec fn bytes_if_in_any(record: Record, children: [Subtotal]) -> Int {
+  if any child in children { child.prefix.contains(record.address) } { record.bytes } else { 0 }
 }
 
 spec fn bytes_if_in(record: Record, prefix: Prefix?) -> Int {
@@ -52,9 +71,8 @@ spec fn bytes_if_in(record: Record, prefix: Prefix?) -> Int {
 proof fn in_one_at_most(children: [Subtotal], record: Record) {
   require are_in_order(children)
 
-  spec is_in_one = any child in children { child.prefix.contains(record.address) }
   claim children.sum(child => bytes_if_in(record, child.prefix))
-    == if is_in_one { record.bytes } else { 0 }
+    == bytes_if_in_any(record, children)
 
   if children.size > 0 { in_one_at_most(children[..children.size - 1], record) }
 }
@@ -237,7 +255,7 @@ proof fn at_one_at_most(entries: [Record], record: Record) {
 }
 
 // If a sum of rollups fits in an Int, so does each step on the way to it.
-internal proof fn running_sums_fit(subtotals: [Subtotal]) {
+proof fn running_sums_fit(subtotals: [Subtotal]) {
   require every subtotal in subtotals { subtotal.bytes >= 0 }
 
   claim every n in 0..=subtotals.size {
