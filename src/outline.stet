@@ -17,6 +17,16 @@ type Line { label: Text, bytes: Int, parts: List<Line> = [] }
 
 // Draws the tree under any prefix, or with none the whole tree. Shares are of its first line.
 pub fn draw(tally: Tally, root: Prefix?, trim: Trim) -> Text {
+  // What's laid out is a heading, and then a row for each line of the tree.
+  claim before unicode.format_table(table_rows, _) {
+    any first_line(_, asked, limits) returned tree {
+      asked == root
+        and limits == trim
+        and table_rows.size == 1 + tree.with_those_under().size
+        and every at, line in tree.with_those_under() { is_row_of(table_rows[1 + at], line) }
+    }
+  }
+
   first = first_line(tally, root, trim)
   var rows: List<List<Text>> = [["bytes", "share", "prefix"]]
   push_rows(edit rows, first, whole: first.bytes, branch: "", indent: "")
@@ -142,14 +152,33 @@ fn Trim.one_level_down(self) -> Trim {
 
 // `branch` goes before this line's label, and `indent` before the branches of the lines under it.
 fn push_rows(edit rows: List<List<Text>>, line: Line, whole: Int, branch: Str, indent: Str) {
+  // No line is dropped or repeated, and each has its own bytes beside its own label.
+  spec all = line.with_those_under()
+  claim rows.size == (old rows).size + all.size and (old rows).is_prefix_of(rows)
+  claim every at, each in all { is_row_of(rows[(old rows).size + at], each) }
+
   rows.push([line.bytes.with_commas(), share(line.bytes, whole), "{branch}{line.label}"])
   for at, part in line.parts {
+    spec done = [line] + line.parts[..at].flat_map(each => each.with_those_under())
+
+    invariant rows.size == (old rows).size + done.size and (old rows).is_prefix_of(rows)
+    invariant every i, each in done { is_row_of(rows[(old rows).size + i], each) }
+
     if at + 1 < line.parts.size {
       push_rows(edit rows, part, whole, "{indent}├─ ", "{indent}│  ")
     } else {
       push_rows(edit rows, part, whole, "{indent}└─ ", "{indent}   ")
     }
   }
+}
+
+// A line and all that are under it, from top to bottom.
+spec fn Line.with_those_under(self) -> [Line] {
+  [self] + @parts.flat_map(part => part.with_those_under())
+}
+
+spec fn is_row_of(row: [Text], line: Line) -> Bool {
+  row.size == 3 and row[0] == decimal_with_commas(line.bytes) and row[2].ends_with(line.label)
 }
 
 fn share(bytes: Int, whole: Int) -> Text {
