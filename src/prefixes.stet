@@ -43,13 +43,37 @@ inline fn low_bits(count: Int) -> U128 {
 
 // An IPv4-mapped address, such as ::ffff:10.0.0.1, becomes the IPv4 address that it stands for.
 pub fn Address.of(address: addr.Addr) -> Address {
+  claim result.stands_for(address)
+
   match address.unmapped() {
     :v4(low) => Address { family: :v4, number: U128 { low } }
     :v6(high, low) => Address { family: :v6, number: U128 { high, low } }
   }
 }
 
-pub fn Address.parse(text: [u8]) -> Address? { Address.of(try addr.parse(text)) }
+pub spec fn Address.stands_for(self, written: addr.Addr) -> Bool {
+  match written {
+    :v4(low) => @family == :v4 and @number.value() == low
+    :v6(_, low) if is_mapped(written) => @family == :v4 and @number.value() == low % (1 << 32)
+    :v6(high, low) => @family == :v6 and @number.value() == high * (1 << 64) + low
+  }
+}
+
+// Whether an address is in ::ffff:0:0/96.
+pub spec fn is_mapped(written: addr.Addr) -> Bool {
+  written is :v6(high, low) and high == 0 and low >> 32 == 0xffff
+}
+
+pub fn Address.parse(text: [u8]) -> Address? {
+  claim (result is not none) == (addr.parse_spec(text) is not none)
+  claim if result is some(address) { address.is_spelled(text) }
+
+  Address.of(try addr.parse(text))
+}
+
+pub spec fn Address.is_spelled(self, text: [u8]) -> Bool {
+  addr.parse_spec(text) is some(written) and @stands_for(written)
+}
 
 // Whether this address is lower than `other`. IPv4 comes before IPv6.
 pub spec fn Address.precedes(self, other: Address) -> Bool {
@@ -82,12 +106,46 @@ fn block_around(number: U128, host_bits: Int) -> (U128, U128) {
 // address. 10.1.0.0/8 is refused, since rounding a mistyped length could bill for far more than was
 // meant.
 pub fn Prefix.parse(text: [u8]) -> Prefix? {
+  // It's accepted just when it's well formed, and has no bits set past its length.
+  claim (result is not none) == is_prefix_text(text)
+
+  // It contains just the addresses that begin with the bits that were written.
+  claim if result is some(prefix) { prefix.is_spelled(text) }
+
   network = try addr.parse_net(text)
   first = Address.of(network.first)
+  proof mapped_start_is_long(network.first, network.prefix_length)
 
   // A mapped prefix becomes an IPv4 one, and keeps the number of bits that are left for hosts.
   written_width = if network.first is :v4(_) { Family.v4.width } else { Family.v6.width }
-  first.prefix(Int(network.prefix_length) - written_width + first.family.width)
+  prefix = try first.prefix(Int(network.prefix_length) - written_width + first.family.width)
+  prove every address: Address {
+    prefix.contains(address) == address.begins_as(network.first, network.prefix_length)
+  } by {
+    contains_by_bits(prefix, first, address)
+  }
+
+  prefix
+}
+
+pub spec fn is_prefix_text(text: [u8]) -> Bool {
+  addr.parsed_cidr(text) is some((start, length)) and addr.is_network_start(start, length)
+}
+
+pub spec fn Prefix.is_spelled(self, text: [u8]) -> Bool {
+  addr.parsed_cidr(text) is some((start, length))
+    and every address: Address { @contains(address) == address.begins_as(start, length) }
+}
+
+// Whether this address is in the family of `start`, and has the same first `length` bits. std's
+// `ip_within` compares 128 bits one at a time, and an IPv4 address is the last 32 of them.
+pub spec fn Address.begins_as(self, start: addr.Addr, length: Int) -> Bool {
+  match start {
+    :v4(low) => @family == :v4 and ip_within(0, @number.low, 0, u64(low), 96 + length)
+    :v6(_, low) if is_mapped(start) =>
+      @family == :v4 and ip_within(0, @number.low, 0, low % (1 << 32), length)
+    :v6(high, low) => @family == :v6 and ip_within(@number.high, @number.low, high, low, length)
+  }
 }
 
 pub inline fn Prefix.contains(self, address: Address) -> Bool {

@@ -1,4 +1,5 @@
-// Why prefixes form a tree: two of them are nested or apart, and never partly overlap.
+// Why prefixes form a tree: two of them are nested or apart, and never partly overlap. And why
+// a prefix's range is the addresses that begin with the bits in its text.
 
 part of prefixes
 
@@ -12,7 +13,22 @@ pub proof fn longer_is_inside(outer: Prefix, inner: Prefix, address: Address) {
   compare(outer, inner)
 }
 
-// The same facts, for any two prefixes.
+// The claims about nesting say `covers`, and this is what that means.
+pub proof fn covering_is_containing(outer: Prefix, inner: Prefix) {
+  claim outer.covers(inner) == every address: Address {
+    if inner.contains(address) { outer.contains(address) }
+  }
+
+  spec first = Address { family: inner.family, number: inner.first }
+  spec last = Address { family: inner.family, number: inner.last }
+  prove inner.contains(first) and inner.contains(last)
+  prove outer.covers(inner) == (outer.contains(first) and outer.contains(last))
+  prove if not outer.covers(inner) {
+    any address in [first, last] { inner.contains(address) and not outer.contains(address) }
+  }
+}
+
+// The facts of `longer_is_inside`, for any two prefixes.
 internal proof fn compare(a: Prefix, b: Prefix) {
   spec overlap = a.family == b.family and a.first <= b.last and b.first <= a.last
   claim if overlap {
@@ -95,4 +111,75 @@ proof fn blocks_nest(
 proof fn is_multiple(number: Int, times: Int, size: Int) {
   require number >= 0, size > 0, number == times * size
   claim number % size == 0
+}
+
+// A prefix's range has just the addresses that begin with the same bits as any one of them.
+proof fn contains_by_bits(prefix: Prefix, member: Address, address: Address) {
+  require prefix.contains(member)
+
+  spec shared = 128 - prefix.family.width + prefix.length
+  claim prefix.contains(address)
+    == (address.family == prefix.family
+      and ip_within(
+        address.number.high, address.number.low, member.number.high, member.number.low, shared,
+      ))
+
+  block_by_quotient(prefix.first, prefix.last, 128 - shared, member.number, address.number)
+  quotient_by_bits(address.number, member.number, 128 - shared)
+}
+
+proof fn block_by_quotient(first: U128, last: U128, host_bits: Int, member: U128, other: U128) {
+  require 0 <= host_bits <= 128, is_block(first.value(), last.value(), host_bits)
+  require first <= member <= last
+
+  spec size = 1 << host_bits
+  claim (first <= other <= last) == (other.value() / size == member.value() / size)
+
+  in_block(first.value(), size, member.value())
+  in_block(first.value(), size, other.value())
+}
+
+proof fn in_block(first: Int, size: Int, number: Int) {
+  require first >= 0, number >= 0, size > 0, first % size == 0
+
+  claim (first <= number < first + size) == (number / size == first / size)
+}
+
+proof fn quotient_by_bits(a: U128, b: U128, host_bits: Int) {
+  require 0 <= host_bits <= 128
+
+  spec size = 1 << host_bits
+  claim (a.value() / size == b.value() / size)
+    == ip_within(a.high, a.low, b.high, b.low, 128 - host_bits)
+
+  if host_bits < 64 {
+    prove (a.value() / size == b.value() / size)
+        == (a.high == b.high and a.low >> host_bits == b.low >> host_bits) by {
+      cases host_bits
+    }
+  } else {
+    low_word_drops_out(a, host_bits)
+    low_word_drops_out(b, host_bits)
+  }
+}
+
+proof fn low_word_drops_out(number: U128, host_bits: Int) {
+  require 64 <= host_bits <= 128
+
+  claim number.value() / (1 << host_bits)
+    == if host_bits == 128 { 0 } else { number.high >> (host_bits - 64) }
+
+  spec scale = 1 << (host_bits - 64)
+  prove 1 << host_bits == (1 << 64) * scale
+  prove number.value() / (1 << 64) == number.high
+  prove number.value() / ((1 << 64) * scale) == number.high / scale
+}
+
+// A mapped address has bit 95 set, so it can't start a network that's shorter than /96.
+proof fn mapped_start_is_long(start: addr.Addr, length: Int) {
+  require addr.is_network_start(start, length)
+
+  claim if is_mapped(start) { length >= 96 }
+
+  if start is :v6(high, low) and is_mapped(start) { prove ip_bit(high, low, 95) }
 }
