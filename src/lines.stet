@@ -2,7 +2,10 @@
 
 pub module
 
-import ./prefixes { Address, Prefix }
+part proofs/lines
+
+import addr
+import ./prefixes { Address, Prefix, is_prefix_text }
 import ./traffic { ByteCount, Record }
 
 pub table BadLine | message: Str {
@@ -15,30 +18,110 @@ const separators = ascii_set(" \t,")
 
 // Reads a line such as "10.0.0.0/8". Returns none if it's blank.
 pub fn parse_prefix(line: [u8]) -> Prefix? fails BadLine {
+  claim never panics
+
+  // Only a blank line is skipped. Any other is read if all of it is a prefix, and refused if not.
+  spec written = uncommented(line).trim()
+  claim (succeeds and result is none) == is_blank(line)
+  claim succeeds == (is_blank(line) or (is_prefix_text(written) and not hides_a_line(line)))
+  claim if succeeds and result is some(found) { found.is_spelled(written) }
+
   text = try content_of(line)
+  proof prefix_has_no_hash(text)
   prefix = Prefix.parse(text) else fail BadLine.bad_prefix
   prefix
 }
 
 // Reads a line such as "10.0.0.1 1500" or "10.0.0.1,1500". Returns none if it's blank.
 pub fn parse_record(line: [u8]) -> Record? fails BadLine {
+  claim never panics
+
+  // Only a blank line is skipped. Any other is read if all of it is a record, and refused if not.
+  spec written = uncommented(line).trim()
+  claim (succeeds and result is none) == is_blank(line)
+  claim if succeeds and result is some(found) {
+    is_record_text(written, found) and not hides_a_line(line)
+  }
+
+  claim every record: Record {
+    if is_record_text(written, record) and not hides_a_line(line) { succeeds and result == record }
+  }
+
   text = try content_of(line)
+  proof if text.has('#') { record_has_no_hash(text) }
+  read_record(text)
+}
+
+fn read_record(text: [u8]) -> Record fails BadLine {
+  claim if succeeds { is_record_text(text, result) }
+  claim every record: Record {
+    if is_record_text(text, record) { succeeds and result == record }
+  }
+
   address_end = text.find_in(separators) else text.size
   address = Address.parse(text[..address_end]) else fail BadLine.bad_address
 
   rest = text[address_end..].trim_start()
   digits = (rest.strip_prefix(",") else rest).trim_start()
+  prove every end: Size, start: Size, record: Record {
+    if splits_into(text, end, start, record) { end == address_end and digits == text[start..] }
+  } by {
+    address_has_no_marks(text[..end])
+    prove end == address_end
+    gap_is_skipped(text[end..], start - end)
+  }
+
   bytes = digits.parse_digits(10) else fail BadLine.bad_count
+  prove splits_into(text, address_end, text.size - digits.size, Record { address, bytes })
   Record { address, bytes: ByteCount(bytes) }
+}
+
+// Whether the text is the record's address, a gap and its byte count, with nothing left over.
+pub spec fn is_record_text(text: [u8], record: Record) -> Bool {
+  any count_start in 0..text.size {
+    any address_end in 0..count_start { splits_into(text, address_end, count_start, record) }
+  }
+}
+
+pub spec fn splits_into(text: [u8], address_end: Int, count_start: Int, record: Record) -> Bool {
+  0 <= address_end < count_start < text.size
+    and record.address.is_spelled(text[..address_end])
+    and is_gap(text[address_end..count_start])
+    and text[count_start..].parse_digits(10) == record.bytes
+}
+
+// Whether this is space with at most one comma in it, and starts with a blank, a tab or that comma.
+pub spec fn is_gap(text: [u8]) -> Bool {
+  text.first() is some(' ' | '\t' | ',') and every at, c in text {
+    c.is_space() or (c == ',' and every earlier in 0..at { text[earlier] != ',' })
+  }
+}
+
+pub spec fn uncommented(line: [u8]) -> [u8] { line[..line.find('#') else line.size] }
+
+// Whether the comment has a CR with more than space after it, which may be meant as another line.
+pub spec fn hides_a_line(line: [u8]) -> Bool {
+  comment = line[uncommented(line).size..]
+  any at, c in comment { not c.is_space() and comment[..at].has('\r') }
+}
+
+pub spec fn is_blank(line: [u8]) -> Bool {
+  not hides_a_line(line) and every c in uncommented(line) { c.is_space() }
 }
 
 // Returns a line without its comment and the space around it, or none if nothing is left.
 fn content_of(line: [u8]) -> [u8]? {
+  claim (result is none) == is_blank(line)
+  claim if result is some(text) {
+    if hides_a_line(line) { text.has('#') } else { text == uncommented(line).trim() }
+  }
+
   (before, comment) = line.cut('#')
 
   // A file whose lines end in a bare CR arrives as one line. Keeping such a comment has that line
   // refused, where dropping it would silently drop the rest of the file.
   hides_lines = comment is some(text) and text.trim_end().has('\r')
+  prove hides_lines == hides_a_line(line)
   content = if hides_lines { line } else { before.trim() }
   if content.is_empty() { none } else { content }
 }
