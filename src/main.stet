@@ -35,6 +35,12 @@ Options is cli.Cli {
 type BadInput { message: Text }
 
 fn main() -> u8 {
+  // Nothing is printed unless all the input was counted, and only then is the exit code 0.
+  claim before outline.draw(drawn, _, _) { last load returned loaded and identical(drawn, loaded) }
+  claim before io.with_stdout(_) { outline.draw returned _ }
+  claim if result == 0 { io.with_stdout returned _ or load never called }
+  claim never uses Stdout except [io.with_stdout, cli.read, cli.report]
+
   options = cli.read<Options>("flow-rollup") catch e { return cli.report(e) }
   tally = load(options) catch e {
     return match e {
@@ -56,20 +62,52 @@ fn main() -> u8 {
 }
 
 fn load(options: Options) -> Tally {
+  // No refusal is passed over, and both inputs are read to their ends.
+  claim if succeeds {
+    lines.parse_prefix never failed
+      and lines.parse_record never failed
+      and Tally.add_record never failed
+      and Tally.withdraw never failed
+      and io.Reader.each_line never failed
+      and io.Reader.each_line.calls.size == 2
+  }
+
   var listed = copy options.add
-  read_lines(io.reader(options.list.path()), line => {
-    if lines.parse_prefix(line) is some(prefix) { listed.push(prefix) }
-  })
+  read_lines(io.reader(options.list.path()), line => list_line(edit listed, line))
 
   var tally = Tally.new()
-  read_lines(io.reader_or_stdin(options.records?.path()), line => {
-    if lines.parse_record(line) is some(record) { tally.add_record(record) }
-  })
+  read_lines(io.reader_or_stdin(options.records?.path()), line => count_line(edit tally, line))
 
   // With the records in first, each address walks the trie once, however many records it has.
   tally.add_prefixes(listed)
   for prefix in options.withdraw { tally.withdraw(prefix) }
   tally
+}
+
+fn list_line(edit listed: List<Prefix>, line: [u8]) {
+  // A prefix is listed, and only a blank line is passed over.
+  claim succeeds == lines.parse_prefix(line) succeeds
+  claim if succeeds {
+    listed == old listed + if lines.parse_prefix(line) is some(prefix) { [prefix] } else { [] }
+  }
+
+  if lines.parse_prefix(line) is some(prefix) { listed.push(prefix) }
+}
+
+fn count_line(edit tally: Tally, line: [u8]) {
+  // A record is counted once, and only a blank line is passed over.
+  claim if succeeds {
+    tally.records()
+      == (old tally).records()
+        + if lines.parse_record(line) is some(record) { [record] } else { [] }
+  }
+
+  // A good line is refused only if the total wouldn't fit.
+  claim if lines.parse_record(line) returns parsed {
+    fails == (parsed is some(record) and (old tally).total() + record.bytes > Int.max_value())
+  }
+
+  if lines.parse_record(line) is some(record) { tally.add_record(record) }
 }
 
 // Stops at the first line that's refused, and says where it is.
