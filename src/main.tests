@@ -1,6 +1,6 @@
 // These tests run the real main on a simulated machine.
 
-import server/scenarios { CommandResult, run_command }
+import server/scenarios { CommandResult, run_command, start_command, write_file }
 
 fn with_files(scene: fn()) {
   files = [
@@ -79,5 +79,85 @@ test "bad input is refused, and no tree is printed" with scenarios {
       == refused(1, "can't withdraw 10.3.0.0/16, which isn't listed")
     expect run_command("list lost") == refused(2, "\"lost\": no such file or folder")
     expect run_command(each("", "list --under 10.1.0.0/8", "list --top -1")).exit_code == 2
+  })
+}
+
+// A line of records, and each way that one can be bad.
+type Entry = flow(is_listed: Bool, bytes: u16) | blank | comment
+type Entries = List<Entry> where it.size <= 12
+
+table Flaw  | line: Str                    | reason: lines.BadLine {
+  header    | "address,bytes"              | :bad_address
+  no_count  | "10.0.0.1"                   | :bad_count
+  two_flows | "10.0.0.1 5 10.0.0.2 5"      | :bad_count
+  bare_cr   | "10.0.0.1 5 # a\r10.0.0.2 5" | :bad_count
+}
+
+fn Entry.line(self) -> Text {
+  match self {
+    :flow(true, bytes) => "10.9.0.1 {bytes}"
+    :flow(false, bytes) => "11.0.0.1,{bytes}"
+    :blank => ""
+    :comment => "# 10.0.0.1 5"
+  }
+}
+
+// The bytes on each line of a printed tree.
+fn figures(run: CommandResult) -> List<Int> {
+  expect run.exit_code == 0 and run.stderr == ""
+  run.stdout.lines()[1..]
+    .map(row => row.trim_start().cut(' ').0.replace(",", "").to_int() else panic("no count"))
+}
+
+test "every line is counted, wherever it is" (entries: Entries) with scenarios {
+  listed = entries.sum(entry => if entry is :flow(true, bytes) { Int(bytes) } else { 0 })
+  unmatched = entries.sum(entry => if entry is :flow(false, bytes) { Int(bytes) } else { 0 })
+  with_files(() => {
+    run = run_command("list --depth 1", input: entries.map(entry => entry.line()).join("\n"))
+    expect figures(run) == [listed + unmatched, listed, unmatched]
+  })
+}
+
+test "one bad line stops the run, wherever it is" (before: Entries, flaw: Flaw, after: Entries)
+    with scenarios {
+  var all = before.map(entry => entry.line())
+  all.push(flaw.line)
+  all.append(after.map(entry => entry.line()))
+  with_files(() => {
+    expect run_command("list", input: all.join("\n"))
+      == refused(1, "standard input:{before.size + 1}: {flaw.reason.message}")
+  })
+}
+
+test "a failed read prints no tree, and a failed write is reported" with scenarios {
+  with_files(() => {
+    // This takes several reads.
+    write_file("long", "10.9.0.1 1 # {"x".repeat(986)}\n".repeat(300))
+    run = simulate(only: [:error], () => run_command("list long --depth 1"))
+    if run.stderr == "" {
+      expect figures(run) == [300, 300, 0]
+    } else if run.stderr.starts_with("flow-rollup: the output is incomplete") {
+      expect run.exit_code == 3
+    } else {
+      expect run.exit_code == 2 and run.stdout == ""
+    }
+  })
+}
+
+test "a closed pipe ends it as it does other commands" with scenarios {
+  with_files(() => {
+    command = start_command("list")
+    command.close_output()
+    command.close_input()
+    expect command.wait_for_exit(5s) == 141
+  })
+}
+
+test "every prefix is added before any is withdrawn, and none can be withdrawn twice"
+    with scenarios {
+  with_files(() => {
+    expect run_command("list flows --withdraw ::/0 --add ::/0") == run_command("list flows")
+    expect run_command("list flows --withdraw 10.0.0.0/8 --withdraw 10.0.0.0/8")
+      == refused(1, "can't withdraw 10.0.0.0/8, which isn't listed")
   })
 }

@@ -54,6 +54,29 @@ test "with no bytes there are no shares" {
     """
 }
 
+test "a line that would be 0 is left out, unless it names something" {
+  var tally = Tally.new()
+  tally.add_prefixes(["10.0.0.0/8", "10.1.0.0/16", "10.2.0.0/16"].map(text => prefix(text)))
+  tally.add_record(record("10.1.0.1", 1))
+  tally.add_record(record("9.9.9.9", 1))
+  expect draw(tally, none, Trim { top: 5, depth: 3 }) == """
+    bytes   share  prefix
+        2  100.0%  total
+        1   50.0%  ├─ 10.0.0.0/8
+        1   50.0%  │  ├─ 10.1.0.0/16
+        0    0.0%  │  └─ 10.2.0.0/16
+        1   50.0%  └─ unmatched
+        1   50.0%     └─ 9.9.9.9
+
+    """
+  expect draw(tally, prefix("10.0.0.0/9"), Trim { top: 0, depth: 3 }) == """
+    bytes   share  prefix
+        1  100.0%  10.0.0.0/9 (not listed)
+        1  100.0%  └─ 2 more prefixes
+
+    """
+}
+
 test "the printed lines under a line add up to it" (
   blocks: List<Block>,
   records: List<(Spot, u32)>,
