@@ -84,15 +84,10 @@ pub proof fn same_input_same_children(a: Tally, b: Tally, parent: Prefix?, limit
   claim a.children(parent) == b.children(parent)
   claim a.heaviest_children(parent, limit) == b.heaviest_children(parent, limit)
 
+  // Each has all of the other's children, and both keep them in order of address.
   children_carry_over(a, b, parent, a.children(parent), b.children(parent))
   children_carry_over(b, a, parent, b.children(parent), a.children(parent))
   same_members_sorted(a.children(parent), b.children(parent), (x, y) => x.prefix.precedes(y.prefix))
-  rankings_agree(
-    a.heaviest_children(parent, limit),
-    b.heaviest_children(parent, limit),
-    limit,
-    child_outranks,
-  )
 }
 
 // And for where each address's bytes go, and the list of the addresses that go nowhere.
@@ -103,7 +98,6 @@ pub proof fn same_input_same_addresses(a: Tally, b: Tally, address: Address, lim
   claim a.longest_match(address) == b.longest_match(address)
   claim a.heaviest_unmatched(limit) == b.heaviest_unmatched(limit)
 
-  same_owner(a, b, address)
   prove every entry: Record { a.is_unmatched_total(entry) == b.is_unmatched_total(entry) } by {
     same_unmatched_total(a, b, entry)
   }

@@ -27,7 +27,6 @@ pub fn parse_prefix(line: [u8]) -> Prefix? fails BadLine {
   claim if succeeds and result is some(found) { found.is_spelled(written) }
 
   text = try content_of(line)
-  proof prefix_has_no_hash(text)
   prefix = Prefix.parse(text) else fail BadLine.bad_prefix
   prefix
 }
@@ -67,7 +66,6 @@ fn read_record(text: [u8]) -> Record fails BadLine {
     if splits_into(text, end, start, record) { end == address_end and digits == text[start..] }
   } by {
     address_has_no_marks(text[..end])
-    prove end == address_end
     gap_is_skipped(text[end..], start - end)
   }
 
@@ -121,7 +119,6 @@ fn content_of(line: [u8]) -> [u8]? {
   // A file whose lines end in a bare CR arrives as one line. Keeping such a comment has that line
   // refused, where dropping it would silently drop the rest of the file.
   hides_lines = comment is some(text) and text.trim_end().has('\r')
-  prove hides_lines == hides_a_line(line)
   content = if hides_lines { line } else { before.trim() }
   if content.is_empty() { none } else { content }
 }

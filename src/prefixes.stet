@@ -114,7 +114,6 @@ pub fn Prefix.parse(text: [u8]) -> Prefix? {
 
   network = try addr.parse_net(text)
   first = Address.of(network.first)
-  proof mapped_start_is_long(network.first, network.prefix_length)
 
   // A mapped prefix becomes an IPv4 one, and keeps the number of bits that are left for hosts.
   written_width = if network.first is :v4(_) { Family.v4.width } else { Family.v6.width }

@@ -124,25 +124,7 @@ proof fn contains_by_bits(prefix: Prefix, member: Address, address: Address) {
         address.number.high, address.number.low, member.number.high, member.number.low, shared,
       ))
 
-  block_by_quotient(prefix.first, prefix.last, 128 - shared, member.number, address.number)
   quotient_by_bits(address.number, member.number, 128 - shared)
-}
-
-proof fn block_by_quotient(first: U128, last: U128, host_bits: Int, member: U128, other: U128) {
-  require 0 <= host_bits <= 128, is_block(first.value(), last.value(), host_bits)
-  require first <= member <= last
-
-  spec size = 1 << host_bits
-  claim (first <= other <= last) == (other.value() / size == member.value() / size)
-
-  in_block(first.value(), size, member.value())
-  in_block(first.value(), size, other.value())
-}
-
-proof fn in_block(first: Int, size: Int, number: Int) {
-  require first >= 0, number >= 0, size > 0, first % size == 0
-
-  claim (first <= number < first + size) == (number / size == first / size)
 }
 
 proof fn quotient_by_bits(a: U128, b: U128, host_bits: Int) {
@@ -171,15 +153,4 @@ proof fn low_word_drops_out(number: U128, host_bits: Int) {
 
   spec scale = 1 << (host_bits - 64)
   prove 1 << host_bits == (1 << 64) * scale
-  prove number.value() / (1 << 64) == number.high
-  prove number.value() / ((1 << 64) * scale) == number.high / scale
-}
-
-// A mapped address has bit 95 set, so it can't start a network that's shorter than /96.
-proof fn mapped_start_is_long(start: addr.Addr, length: Int) {
-  require addr.is_network_start(start, length)
-
-  claim if is_mapped(start) { length >= 96 }
-
-  if start is :v6(high, low) and is_mapped(start) { prove ip_bit(high, low, 95) }
 }

@@ -179,17 +179,11 @@ proof fn children_carry_over(
   claim every child in ours { theirs.has(child) }
 
   prove every child in ours { theirs.has(child) } by {
-    prove b.lists(child.prefix)
     if theirs.first_where(other => other.prefix.covers(child.prefix)) is some(other) {
       prove a.lists(other.prefix)
       if ours.first_where(outer => outer.prefix.covers(other.prefix)) is some(outer) {
         prove outer == child
         prefixes.compare(child.prefix, other.prefix)
-        permutation_sum(
-          a.records(),
-          b.records(),
-          record => if child.prefix.contains(record.address) { record.bytes } else { 0 },
-        )
       }
     }
   }
@@ -207,10 +201,7 @@ proof fn rankings_agree<T: Exact>(a: [T], b: [T], limit: Int, outranks: fn(T, T)
 
   claim identical(a, b)
 
-  if a.size > 0 and b.size > 0 {
-    prove identical(a[0], b[0])
-    rankings_agree(a[1..], b[1..], limit - 1, outranks)
-  }
+  if a.size > 0 and b.size > 0 { rankings_agree(a[1..], b[1..], limit - 1, outranks) }
 }
 
 proof fn unmatched_totals_add_up(tally: Tally, entries: [Record]) {
