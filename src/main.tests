@@ -47,6 +47,16 @@ test "it trims the tree under one prefix" with scenarios {
   })
 }
 
+test "it names five children and shows three levels, unless it's told otherwise" with scenarios {
+  with_files(() => {
+    write_file("bushy", "::/1\n::/2\n::/3\n::/4\n1.0.0.1\n1.0.0.2\n1.0.0.3\n1.0.0.4\n1.0.0.5\n")
+    plain = run_command("bushy flows")
+    expect plain == run_command("bushy flows --top 5 --depth 3")
+    expect plain
+      != run_command("bushy flows {each("--top 4", "--top 6", "--depth 2", "--depth 4")}")
+  })
+}
+
 test "it adds and withdraws prefixes" with scenarios {
   tree = """
     bytes   share  prefix
