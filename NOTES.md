@@ -35,4 +35,6 @@
 - Equal weights are ranked by address, with IPv4 first.
 - The tree leaves out a "direct" or "other" line that would be 0, and a "direct" line that would only
   repeat a prefix with no children. Shares are of its first line.
+- A comment with a bare CR and more text after it makes its line bad, since a file whose lines end in
+  CR would otherwise be skipped from there on.
 - The command stops at the first bad line, such as a CSV header, names it, and prints no tree.

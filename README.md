@@ -28,7 +28,8 @@ count on each line, with spaces or a comma between them. In both, `#` starts a c
 
 `--top` and `--depth` trim the tree, and `--under PREFIX` starts it at any prefix. `--add PREFIX` and
 `--withdraw PREFIX` change the list for one run. It exits with 1 for a bad line or withdrawal, with 2
-for a bad option or a file that can't be read, and with 3 if output was lost.
+for a bad option or a file that can't be read, and with 3 if output was lost. A closed pipe, as
+after `| head`, ends it with the usual 141.
 
 Memory grows with the prefixes and the distinct addresses. A million prefixes and 100 million records
 from 10 million addresses took about 50 seconds and 840 MB.
@@ -67,8 +68,8 @@ fn main() {
 
 ## What's proved
 
-These hold of the library's answers, for every list of prefixes and of records. The claims are in
-src/rollups.stet and src/laws.stet.
+**The library's answers,** for every list of prefixes and of records (src/rollups.stet and
+src/laws.stet):
 
 - A prefix's direct bytes are those of just the records whose longest match it is, and the unmatched
   bucket has just those with no match. So billing distinct prefixes for their direct bytes never
@@ -78,13 +79,43 @@ src/rollups.stet and src/laws.stet.
 - The top-level rollups plus the unmatched bucket equal the total of the records.
 - Withdrawing a prefix moves its direct bytes to its nearest remaining ancestor, or to the unmatched
   bucket. It moves no other bytes, and changes no rollup.
-- The same records and list give the same total, rollups, direct bytes and unmatched bytes, whatever
-  their order and whatever was added or withdrawn on the way.
-- The heaviest children come in order of weight, each once, and none that's left out is heavier.
-- A record is refused just when the total would pass 2^63 - 1, and then nothing changes.
+- The heaviest children come in order of weight and then of address, each once, and none that's left
+  out ranks higher.
+- The heaviest unmatched addresses are ranked in the same way. Each has been seen, has no match,
+  appears once and has the total of its own records. If there are fewer than the limit, they add up
+  to the unmatched bucket.
+- The same records and list give the same answer to every question in the table above, down to the
+  order of ties, whatever their order and whatever was added or withdrawn on the way.
+- A record is refused just when the total would pass 2^63 - 1, and then nothing changes. No other sum
+  can overflow, and every call ends without a panic, unless memory or the stack runs out.
 
-**Only tested:** reading and printing addresses, prefixes and lines, the order of ties, the list of
-unmatched addresses, the printed tree and the command. The library is also compared with a slow model.
+**Reading the input** (src/prefixes.stet, src/lines.stet and src/main.stet):
 
-**Checked as it runs:** that the sums inside the library don't overflow. The proofs are about calls
-that return.
+- A prefix's text is accepted just when it's well formed and has no bits set past its length. The
+  prefix then contains just the addresses of its family that begin with the bits that were written.
+  An IPv4-mapped address or prefix counts as IPv4.
+- A line is skipped only if it's blank or a comment. Any other is accepted just when all of it, up to
+  a comment, is one prefix, or one address and one byte count, and it's read as what it says. A
+  comment that could hide another line is refused.
+- The command lists or counts each good line that it's handed, once. It prints no tree after a
+  refused line, total or withdrawal, or a failed read.
+
+These rest on the standard library's definition of how an address is spelled. Splitting a file into
+lines, handing each one on, and passing the finished list to the library are only tested.
+
+**The tree** (src/outline.stet):
+
+- The first line has the total, or the rollup of the prefix that was asked for, and the lines under
+  any line add up to it.
+- The children and unmatched addresses that are named are the heaviest, each beside its own bytes.
+- Each line becomes one row, in order, with its own bytes and label.
+
+That proof stops at the rows. Their indentation, shares and columns are only tested, and so is how an
+address or a prefix is printed.
+
+**Also only tested:** the command's options, including `--add` and `--withdraw`, its messages and
+exit codes, and that it does print the tree for good input. The library is also compared with a slow
+model.
+
+**Checked as it runs:** that the command's count of lines doesn't overflow, and that recursion stays
+within the stack. A test runs the deepest nesting that there can be.

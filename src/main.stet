@@ -35,7 +35,8 @@ Options is cli.Cli {
 type BadInput { message: Text }
 
 fn main() -> u8 {
-  // Nothing is printed unless all the input was counted, and only then is the exit code 0.
+  // No tree is printed unless all the input was counted. Once it has begun to read, it exits with 0
+  // only if the tree was printed.
   claim before outline.draw(drawn, _, _) { last load returned loaded and identical(drawn, loaded) }
   claim before io.with_stdout(_) { outline.draw returned _ }
   claim if result == 0 { io.with_stdout returned _ or load never called }
