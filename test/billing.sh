@@ -1,0 +1,21 @@
+#!/bin/sh
+# Runs README.md's billing job, which callers will copy.
+set -eu
+
+project=$(dirname "$0")/..
+mkdir -p src/billing src/proofs
+cp "$project"/package.stet .
+cp "$project"/src/*.stet src
+cp "$project"/src/proofs/*.stet src/proofs
+
+# Its list gets each block a second time, one as it was and one in another spelling.
+sed -n '/^```stet$/,/^```$/{/^```/!p;}' "$project/README.md" |
+  sed 's|"10.1.0.0/16"|&, &, "::ffff:10.0.0.0/104"|' > src/billing/main.stet
+grep -q ::ffff: src/billing/main.stet
+
+stet build src/billing/main.stet --dev -o billing
+./billing > out
+diff - out <<'END'
+10.0.0.0/8 40
+10.1.0.0/16 1500
+END
