@@ -51,7 +51,8 @@ fn main() {
     if lines.parse_record(line) is some(record) { tally.add_record(record) }
   }
 
-  for block in blocks {
+  // A list may have a block twice, and it must only be billed once.
+  for block in Set.of(blocks) {
     if tally.direct(block) is some(bytes) { Console.print("{block} {bytes}") }
   }
 }
