@@ -37,3 +37,13 @@ test "no line causes a panic" (line: List<u8>) {
   _ = parse_record(line) catch _ { none }
   _ = parse_prefix(line) catch _ { none }
 }
+
+test "a comment can't hide lines that end in LF" {
+  expect parse_record("# flows\n10.0.0.1 5\n10.0.0.2 7\n") fails :bad_address
+  expect parse_record("10.0.0.1 5 # first\n10.0.0.2 5") fails :bad_count
+  expect parse_prefix("10.0.0.0/8 # ours\n10.1.0.0/16 # Acme\n") fails :bad_prefix
+}
+
+test "a count isn't taken from the next line" {
+  expect parse_record("10.0.0.1{each(" ", ",", " , ")}{each("\r", "\n", "\r\n")}5") fails :bad_count
+}
