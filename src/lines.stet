@@ -19,6 +19,7 @@ const separators = ascii_set(" \t,")
 // Reads a line such as "10.0.0.0/8". Returns none if it's blank.
 pub fn parse_prefix(line: [u8]) -> Prefix? fails BadLine {
   claim never panics
+  claim if has_a_later_entry(line) { fails }
 
   // Only a blank line is skipped. Any other is read if all of it is a prefix, and refused if not.
   spec written = uncommented(line).trim()
@@ -34,6 +35,7 @@ pub fn parse_prefix(line: [u8]) -> Prefix? fails BadLine {
 // Reads a line such as "10.0.0.1 1500" or "10.0.0.1,1500". Returns none if it's blank.
 pub fn parse_record(line: [u8]) -> Record? fails BadLine {
   claim never panics
+  claim if has_a_later_entry(line) { fails }
 
   // Only a blank line is skipped. Any other is read if all of it is a record, and refused if not.
   spec written = uncommented(line).trim()
@@ -88,19 +90,31 @@ pub spec fn splits_into(text: [u8], address_end: Int, count_start: Int, record: 
     and text[count_start..].parse_digits(10) == record.bytes
 }
 
-// Whether this is space with at most one comma in it, and starts with a blank, a tab or that comma.
+// Whether this is blanks and tabs, with at most one comma among them.
 pub spec fn is_gap(text: [u8]) -> Bool {
-  text.first() is some(' ' | '\t' | ',') and every at, c in text {
-    c.is_space() or (c == ',' and every earlier in 0..at { text[earlier] != ',' })
+  every at, c in text {
+    c is ' ' | '\t' or (c == ',' and every earlier in 0..at { text[earlier] != ',' })
   }
 }
 
 pub spec fn uncommented(line: [u8]) -> [u8] { line[..line.find('#') else line.size] }
 
-// Whether the comment has a CR with more than space after it, which may be meant as another line.
+// Whether the comment has a CR or an LF with more than space after it.
 pub spec fn hides_a_line(line: [u8]) -> Bool {
   comment = line[uncommented(line).size..]
-  any at, c in comment { not c.is_space() and comment[..at].has('\r') }
+  any at, c in comment {
+    not c.is_space() and (comment[..at].has('\r') or comment[..at].has('\n'))
+  }
+}
+
+// Whether the text goes on past the end of a line that has something on it, to more than a comment.
+// Reading that as one line would drop an entry, or make one up from the parts of two.
+pub spec fn has_a_later_entry(text: [u8]) -> Bool {
+  any end, c in text {
+    c is '\r' | '\n'
+      and not text[..end].trim().is_empty()
+      and not uncommented(text[end..]).trim().is_empty()
+  }
 }
 
 pub spec fn is_blank(line: [u8]) -> Bool {
