@@ -35,6 +35,8 @@
 - Equal weights are ranked by address, with IPv4 first.
 - The tree leaves out a "direct" or "other" line that would be 0, and a "direct" line that would only
   repeat a prefix with no children. Shares are of its first line.
-- A comment with a bare CR and more text after it makes its line bad, since a file whose lines end in
-  CR would otherwise be skipped from there on.
+- A comment with a CR or an LF and more text after it makes its line bad, since the lines after it
+  would otherwise be skipped. That happens if a file's lines end in a bare CR, or if a caller of the
+  library doesn't split them.
+- Only blanks, tabs and one comma may come between an address and its count.
 - The command stops at the first bad line, such as a CSV header, names it, and prints no tree.

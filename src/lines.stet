@@ -14,7 +14,9 @@ pub table BadLine | message: Str {
   bad_count       | "expected one byte count after the address, from 0 to 2^63 - 1"
 }
 
+const blanks = ascii_set(" \t")
 const separators = ascii_set(" \t,")
+const line_ends = ascii_set("\r\n")
 
 // Reads a line such as "10.0.0.0/8". Returns none if it's blank.
 pub fn parse_prefix(line: [u8]) -> Prefix? fails BadLine {
@@ -62,8 +64,8 @@ fn read_record(text: [u8]) -> Record fails BadLine {
   address_end = text.find_in(separators) else text.size
   address = Address.parse(text[..address_end]) else fail BadLine.bad_address
 
-  rest = text[address_end..].trim_start()
-  digits = (rest.strip_prefix(",") else rest).trim_start()
+  rest = text[address_end..].trim_start_chars(blanks)
+  digits = (rest.strip_prefix(",") else rest).trim_start_chars(blanks)
   prove every end: Size, start: Size, record: Record {
     if splits_into(text, end, start, record) { end == address_end and digits == text[start..] }
   } by {
@@ -130,9 +132,9 @@ fn content_of(line: [u8]) -> [u8]? {
 
   (before, comment) = line.cut('#')
 
-  // A file whose lines end in a bare CR arrives as one line. Keeping such a comment has that line
-  // refused, where dropping it would silently drop the rest of the file.
-  hides_lines = comment is some(text) and text.trim_end().has('\r')
+  // Several lines arrive as one if they end in a bare CR, or if a caller didn't split them. Keeping
+  // such a comment has them refused, where dropping it would silently drop the lines after it.
+  hides_lines = comment is some(text) and text.trim_end().find_in(line_ends) is not none
   content = if hides_lines { line } else { before.trim() }
   if content.is_empty() { none } else { content }
 }

@@ -17,6 +17,6 @@ proof fn record_has_no_hash(text: [u8]) {
 proof fn gap_is_skipped(text: [u8], size: Int) {
   require 0 < size < text.size, is_gap(text[..size]), text[size].is_digit()
 
-  spec rest = text.trim_start()
-  claim (rest.strip_prefix(",") else rest).trim_start() == text[size..]
+  spec rest = text.trim_start_chars(blanks)
+  claim (rest.strip_prefix(",") else rest).trim_start_chars(blanks) == text[size..]
 }
