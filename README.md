@@ -96,27 +96,29 @@ src/laws.stet):
   prefix then contains just the addresses of its family that begin with the bits that were written.
   An IPv4-mapped address or prefix counts as IPv4.
 - A line is skipped only if it's blank or a comment. Any other is accepted just when all of it, up to
-  a comment, is one prefix, or one address and one byte count, and it's read as what it says. A
-  comment that could hide another line is refused.
+  a comment, is one prefix, or one address and one byte count, and it's read as what it says.
+- Text that goes on past a CR or an LF is refused if that could drop a prefix or a record, or make
+  one from parts of two lines.
 - The command lists or counts each good line that it's handed, once. It prints no tree after a
   refused line, total or withdrawal, or a failed read.
 
 These rest on the standard library's definition of how an address is spelled. Splitting a file into
-lines, handing each one on, and passing the finished list to the library are only tested.
+lines, handing each one on, and drawing the tree from just what was read are only tested.
 
 **The tree** (src/outline.stet):
 
 - The first line has the total, or the rollup of the prefix that was asked for, and the lines under
   any line add up to it.
-- The children and unmatched addresses that are named are the heaviest, each beside its own bytes.
+- The children and unmatched addresses that are picked to be named are the heaviest, each with its
+  own bytes.
 - Each line becomes one row, in order, with its own bytes and label.
 
-That proof stops at the rows. Their indentation, shares and columns are only tested, and so is how an
-address or a prefix is printed.
+That those picks end up under the right line is only tested. So are the other labels, such as "direct"
+and "unmatched", the rows' indentation, shares and columns, and how an address or a prefix is printed.
 
 **Also only tested:** the command's options, including `--add` and `--withdraw`, its messages and
-exit codes, and that it does print the tree for good input. The library is also compared with a slow
-model.
+exit codes, that it does print the tree for good input, and the billing job above. The library is also
+compared with a slow model.
 
 **Checked as it runs:** that the command's count of lines doesn't overflow, and that recursion stays
 within the stack. A test runs the deepest nesting that there can be.
