@@ -1,12 +1,19 @@
 # Notes
 
 ## Open questions
+- **Should a last line with no line end be refused?** We accept it, since files that are written by
+  hand often end that way. But an export that's cut short in "10.0.0.1 1500" can then count as 15
+  bytes, and a list that's cut short in "10.0.0.0/24" as 10.0.0.0/32, with no warning. Refusing would
+  catch most cut files, though not one that's cut between lines.
+- **Will the billing job live in this project?** We assume so. Another project can't `stet add` the
+  library, since its modules are in src/. Moving them to the top would allow that.
 - **Does "a rollup at any prefix" include one that isn't listed?** We assume so. That, and adding a
   prefix after the records are in, needs a total for each address, so memory grows with the number
   of distinct addresses (but not with the number of records).
 - **Is ::ffff:10.0.0.1 an IPv4 address?** We assume so, since some collectors write IPv4 that way.
-  It's counted as 10.0.0.1, and ::ffff:10.0.0.0/104 is 10.0.0.0/8. No IPv6 prefix, not even ::/0,
-  gets IPv4 traffic.
+  It's counted as 10.0.0.1, and ::ffff:10.0.0.0/104 is 10.0.0.0/8. So ::ffff:0:0/96, which lists of
+  reserved IPv6 blocks often have, is 0.0.0.0/0, and takes all the IPv4 traffic that would have been
+  unmatched. No IPv6 prefix outside it, not even ::/0, gets IPv4 traffic.
 - **Source or destination?** A record has one address, and whoever exports it chooses which. To bill
   both directions, make a rollup for each.
 
