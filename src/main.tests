@@ -7,7 +7,7 @@ fn with_files(scene: fn()) {
     ("list", "# Ours\n10.0.0.0/8\n10.1.0.0/16  # Acme\n\n10.2.0.0/16\n10.0.0.0/8\n"),
     (
       "flows",
-      "10.1.0.1 300\r\n10.2.0.1,200\r\n::ffff:10.1.0.1 100\r\n10.9.0.1 150\r\n2001:db8::1 250",
+      "10.1.0.1 300\r\n10.2.0.1,200\r\n::ffff:10.1.0.1 100\r\n10.9.0.1 150\r\n2001:db8::1 250\n",
     ),
     ("typo", "10.0.0.0/8\n10.1.0.0/8\n"),
   ]
@@ -112,6 +112,8 @@ fn Entry.line(self) -> Text {
   }
 }
 
+fn ended(texts: [Text]) -> Text { texts.map(text => "{text}\n").join("") }
+
 // The bytes on each line of a printed tree.
 fn figures(run: CommandResult) -> List<Int> {
   expect run.exit_code == 0 and run.stderr == ""
@@ -123,7 +125,7 @@ test "every line is counted, wherever it is" (entries: Entries) with scenarios {
   listed = entries.sum(entry => if entry is :flow(true, bytes) { Int(bytes) } else { 0 })
   unmatched = entries.sum(entry => if entry is :flow(false, bytes) { Int(bytes) } else { 0 })
   with_files(() => {
-    run = run_command("list --depth 1", input: entries.map(entry => entry.line()).join("\n"))
+    run = run_command("list --depth 1", input: ended(entries.map(entry => entry.line())))
     expect figures(run) == [listed + unmatched, listed, unmatched]
   })
 }
@@ -134,7 +136,7 @@ test "one bad line stops the run, wherever it is" (before: Entries, flaw: Flaw, 
   all.push(flaw.line)
   all.append(after.map(entry => entry.line()))
   with_files(() => {
-    expect run_command("list", input: all.join("\n"))
+    expect run_command("list", input: ended(all))
       == refused(1, "standard input:{before.size + 1}: {flaw.reason.message}")
   })
 }
@@ -169,5 +171,38 @@ test "every prefix is added before any is withdrawn, and none can be withdrawn t
     expect run_command("list flows --withdraw ::/0 --add ::/0") == run_command("list flows")
     expect run_command("list flows --withdraw 10.0.0.0/8 --withdraw 10.0.0.0/8")
       == refused(1, "can't withdraw 10.0.0.0/8, which isn't listed")
+  })
+}
+
+const mark = "\u{feff}"
+
+test "input may be empty, and may begin with one byte order mark" with scenarios {
+  with_files(() => {
+    write_file("empty", each("", mark))
+    expect run_command("empty", input: each("", mark))
+      == printed("bytes  share  prefix\n    0      -  total\n    0      -  └─ unmatched")
+
+    write_file("marked", "{mark}10.0.0.0/8\n")
+    expect figures(run_command("marked", input: "{mark}10.0.0.1 5\n")) == [5, 5, 0]
+    expect run_command("list", input: "{mark}{mark}\n")
+      == refused(1, "standard input:1: expected an IPv4 or IPv6 address")
+    expect run_command("list", input: "{mark}\n{mark}\n")
+      == refused(1, "standard input:2: expected an IPv4 or IPv6 address")
+  })
+}
+
+test "lines may end in CR LF" with scenarios {
+  tree = """
+    bytes   share  prefix
+    2,200  100.0%  total
+    2,200  100.0%  ├─ 10.0.0.0/8
+      700   31.8%  │  ├─ 10.1.0.0/16
+    1,500   68.2%  │  └─ direct
+        0    0.0%  └─ unmatched
+    """
+  with_files(() => {
+    write_file("list", "10.0.0.0/8\r\n10.1.0.0/16{each("", " # Acme\r\n")}\r\n")
+    write_file("flows", "10.1.0.1 700\r\n10.0.0.1 1500{each("", " # last\r\n")}\r\n")
+    expect run_command("list flows") == printed(tree)
   })
 }
