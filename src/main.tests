@@ -206,3 +206,41 @@ test "lines may end in CR LF" with scenarios {
     expect run_command("list flows") == printed(tree)
   })
 }
+
+fn cut_short(name: Str, line_number: Int) -> CommandResult {
+  refused(1, "{name}:{line_number}: the last line has no line end, so the input may be cut short")
+}
+
+test "input that was cut short is refused" with scenarios {
+  with_files(() => {
+    write_file("cut", "10.1.0.1 700\n10.0.0.1 15")
+    expect run_command("list cut") == cut_short("cut", 2)
+    write_file("cut", "10.0.0.0/8\n10.1.0.0")
+    expect run_command("cut flows") == cut_short("cut", 2)
+    expect run_command("list", input: "10.1.0.1 700\n\n# second rou")
+      == cut_short("standard input", 3)
+  })
+}
+
+test "a last line with no LF is refused for that, whatever it holds" with scenarios {
+  with_files(() => {
+    write_file("cut", "10.1.0.1 700\r\n10.0.0.1 1500\r")
+    expect run_command("list cut") == cut_short("cut", 2)
+    write_file("cut", "10.1.0.1 700\n{each("10.0.", " \t", "\r", mark, "::1 9223372036854775807")}")
+    expect run_command("list cut") == cut_short("cut", 2)
+    expect run_command("list", input: "{mark}{each(" ", mark, "::1 5\r::2 5\r")}")
+      == cut_short("standard input", 1)
+  })
+}
+
+test "the first trouble is the one that's reported" with scenarios {
+  with_files(() => {
+    write_file("cut", "address,bytes\n10.0.0.1,15")
+    expect run_command("list cut") == refused(1, "cut:1: expected an IPv4 or IPv6 address")
+    expect run_command("typo cut") == refused(1, "typo:2: {lines.BadLine.bad_prefix.message}")
+
+    write_file("short", "10.0.0.0/8")
+    expect run_command("short {each("cut", "lost", "flows --withdraw ::/0")}")
+      == cut_short("short", 1)
+  })
+}
