@@ -113,6 +113,14 @@ fn count_line(edit tally: Tally, line: [u8]) {
 
 // Stops at the first line that's refused, and says where it is.
 fn read_lines(take input: io.Reader, handle: fn([u8]) fails lines.BadLine | traffic.TooManyBytes) {
+  proved require input.position() == 0 and input.end == system.no_limit
+
+  // Input that stops partway through a line is never accepted.
+  claim never uses files except [files.read]
+  claim every contents: List<u8> {
+    if succeeds and io.holds(input.name, contents) { is_whole(contents) }
+  }
+
   name = copy input.name
   var line_number = 0
   input.each_line(line => {
@@ -126,4 +134,8 @@ fn read_lines(take input: io.Reader, handle: fn([u8]) fails lines.BadLine | traf
       fail BadInput { message: "{name}:{line_number}: {reason}" }
     }
   })
+}
+
+spec fn is_whole(contents: [u8]) -> Bool {
+  contents.is_empty() or contents == [0xef, 0xbb, 0xbf] or contents.last() == '\n'
 }

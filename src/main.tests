@@ -244,3 +244,78 @@ test "the first trouble is the one that's reported" with scenarios {
       == cut_short("short", 1)
   })
 }
+
+type Source = list_file | records_file | standard_input
+
+// Runs the command with these bytes as one of its inputs, and returns that input's name too.
+fn Source.run(self, bytes: [u8]) -> (CommandResult, Text) {
+  write_file("export", bytes)
+  match self {
+    :list_file => (run_command("export flows"), "export")
+    :records_file => (run_command("list export"), "export")
+    :standard_input => (run_command("list", input: bytes), "standard input")
+  }
+}
+
+data Export { is_marked: Bool, is_crlf: Bool, entries: Entries }
+
+fn Export.text(self, source: Source) -> Text {
+  var text: Text = if @is_marked { mark } else { "" }
+  for entry in @entries {
+    text.add(match entry {
+      :flow(_, bytes) if source is :list_file => "10.{bytes % 256}.0.0/16"
+      else => entry.line()
+    })
+
+    text.add(if @is_crlf { "\r\n" } else { "\n" })
+  }
+
+  text
+}
+
+test "an export is accepted just when it stops between lines" (export: Export, source: Source)
+    with scenarios {
+  text = export.text(source)
+  with_files(() => {
+    for size in 0..=text.size {
+      kept = text.bytes[..size]
+      (run, name) = source.run(kept)
+      if size == 0 or kept == mark.bytes or kept.ends_with("\n") {
+        expect run.exit_code == 0 and run.stderr == ""
+      } else {
+        expect run == cut_short(name, kept.count(byte => byte == '\n') + 1)
+      }
+    }
+  })
+}
+
+test "a cut is noticed where one read ends, and in a line that takes many" with scenarios {
+  source = each(Source.all)
+  size = each(4096, 12_288, 65_536, 200_000) + each(-1, 0, 1)
+  with_files(() => {
+    (cut, name) = source.run("\n#{"x".repeat(size - 2)}")
+    expect cut == cut_short(name, 2)
+    expect source.run("\n#{"x".repeat(size - 3)}\n") == source.run("")
+  })
+}
+
+test "a pause in a pipe isn't a cut, wherever it comes" with scenarios {
+  text = "{mark}10.9.0.1 1500\r\n10.9.0.1 25\n"
+  pause_at = each(1..text.size)
+  is_cut = each(false, true)
+  with_files(() => {
+    command = start_command("list --depth 0")
+    command.type_bytes(text.bytes[..pause_at])
+    expect command.wait_for_exit(1s) is none
+    command.type_bytes(text.bytes[pause_at..if is_cut { text.size - 1 } else { text.size }])
+    command.close_input()
+
+    exit_code = command.wait_for_exit(5s) else panic("it's still running")
+    run = CommandResult { exit_code, stdout: command.stdout(), stderr: command.stderr() }
+    if is_cut {
+      expect run == cut_short("standard input", 2)
+    } else {
+      expect figures(run) == [1525]
+    }
+  })
+}
