@@ -1,10 +1,6 @@
 # Notes
 
 ## Open questions
-- **Should a last line with no line end be refused?** We accept it, since files that are written by
-  hand often end that way. But an export that's cut short in "10.0.0.1 1500" can then count as 15
-  bytes, and a list that's cut short in "10.0.0.0/24" as 10.0.0.0/32, with no warning. Refusing would
-  catch most cut files, though not one that's cut between lines.
 - **Will the billing job live in this project?** We assume so. Another project can't `stet add` the
   library, since its modules are in src/. Moving them to the top would allow that.
 - **Does "a rollup at any prefix" include one that isn't listed?** We assume so. That, and adding a
@@ -29,6 +25,8 @@
    whatever was added or withdrawn on the way.
 6. Trimming the tree hides no bytes. The lines under a line add up to it.
 7. Input that can't be counted is refused, and is never skipped or counted in part.
+8. Input that stops in the middle of a line is never counted, however long it is and wherever in the
+   line it stops.
 
 ## Other rules
 - A prefix with bits set past its length, such as 10.1.0.0/8, is refused and not rounded. A bare
@@ -43,7 +41,8 @@
 - The tree leaves out a "direct" or "other" line that would be 0, and a "direct" line that would only
   repeat a prefix with no children. Shares are of its first line.
 - A comment with a CR or an LF and more text after it makes its line bad, since the lines after it
-  would otherwise be skipped. That happens if a file's lines end in a bare CR, or if a caller of the
-  library doesn't split them.
+  would otherwise be skipped. That happens if a line in a file ends in a bare CR, or if a caller of
+  the library doesn't split its lines.
 - Only blanks, tabs and one comma may come between an address and its count.
-- The command stops at the first bad line, such as a CSV header, names it, and prints no tree.
+- The command stops at the first bad line, such as a CSV header, names it, and prints no tree. It
+  reads the list before the records, and reports a bad line before a later one that has no end.

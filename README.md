@@ -26,10 +26,18 @@ else to the *unmatched* bucket. A prefix's *rollup* is its direct bytes plus its
 The first file has a prefix on each line. The second, or standard input, has an address and a byte
 count on each line, with spaces or a comma between them. In both, `#` starts a comment.
 
+Both must end in LF or CR LF, whether they come from a file, a pipe or standard input, unless they're
+empty or have only a byte order mark. Any other input is refused, whatever its last line holds, and no
+option turns that off:
+
+    flow-rollup: flows.txt:2: the last line has no line end, so the input may be cut short
+
+**A file that's cut exactly between lines isn't noticed.**
+
 `--top` and `--depth` trim the tree, and `--under PREFIX` starts it at any prefix. `--add PREFIX` and
-`--withdraw PREFIX` change the list for one run. It exits with 1 for a bad line or withdrawal, with 2
-for a bad option or a file that can't be read, and with 3 if output was lost. A closed pipe, as
-after `| head`, ends it with the usual 141.
+`--withdraw PREFIX` change the list for one run. It exits with 1 for a bad or unfinished line or a
+bad withdrawal, with 2 for a bad option or a file that can't be read, and with 3 if output was lost.
+A closed pipe, as after `| head`, ends it with the usual 141.
 
 Memory grows with the prefixes and the distinct addresses. A million prefixes and 100 million records
 from 10 million addresses took about 50 seconds and 840 MB.
@@ -57,6 +65,9 @@ fn main() {
   }
 }
 ```
+
+`parse_prefix` and `parse_record` accept a line without its end, so they can't tell that it was cut
+short. **A billing job that splits a file into lines itself has to check that the file ends in LF.**
 
 | To | Call, from src/rollups.stet |
 |-|-|
@@ -101,6 +112,8 @@ src/laws.stet):
   one from parts of two lines.
 - The command lists or counts each good line that it's handed, once. It prints no tree after a
   refused line, total or withdrawal, or a failed read.
+- It prints no tree unless the list and the records each end in LF, are empty or have only a byte
+  order mark. That supposes that a file isn't changed while it's being read.
 
 These rest on the standard library's definition of how an address is spelled. Splitting a file into
 lines, handing each one on, and drawing the tree from just what was read are only tested.
@@ -117,8 +130,8 @@ That those picks end up under the right line is only tested. So are the other la
 and "unmatched", the rows' indentation, shares and columns, and how an address or a prefix is printed.
 
 **Also only tested:** the command's options, including `--add` and `--withdraw`, its messages and
-exit codes, that it does print the tree for good input, and the billing job above. The library is also
-compared with a slow model.
+exit codes, which trouble it reports first, that it does print the tree for good input, and the billing
+job above. The library is also compared with a slow model.
 
 **Checked as it runs:** that the command's count of lines doesn't overflow, and that recursion stays
 within the stack. A test runs the deepest nesting that there can be.

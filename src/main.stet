@@ -69,8 +69,9 @@ fn load(options: Options) -> Tally {
       and lines.parse_record never failed
       and Tally.add_record never failed
       and Tally.withdraw never failed
-      and io.Reader.each_line never failed
-      and io.Reader.each_line.calls.size == 2
+      and io.Reader.fill never failed
+      and read_lines never failed
+      and read_lines.calls.size == 2
   }
 
   var listed = copy options.add
@@ -111,7 +112,8 @@ fn count_line(edit tally: Tally, line: [u8]) {
   if lines.parse_record(line) is some(record) { tally.add_record(record) }
 }
 
-// Stops at the first line that's refused, and says where it is.
+// Hands on each line that ends in LF. The CR of a CR LF is left on, since src/lines.stet takes it
+// for space. Stops at the first line that's refused or has no end, and says where it is.
 fn read_lines(take input: io.Reader, handle: fn([u8]) fails lines.BadLine | traffic.TooManyBytes) {
   proved require input.position() == 0 and input.end == system.no_limit
 
@@ -122,10 +124,18 @@ fn read_lines(take input: io.Reader, handle: fn([u8]) fails lines.BadLine | traf
   }
 
   name = copy input.name
-  var line_number = 0
-  input.each_line(line => {
-    line_number += 1
-    handle(line) catch e {
+  var line_number = 1
+  while find_line_end(edit input) is some(end) {
+    decreases Size.largest() - input.position()
+    invariant input.name == name and input.end == system.no_limit
+    invariant (line_number == 1) == (input.position() == 0) and line_number >= 1
+    invariant every contents: List<u8> {
+      if io.holds(name, contents) and input.position() > 0 {
+        contents.get(input.position() - 1) == '\n'
+      }
+    }
+
+    handle(unmarked(input.buffered()[..end], line_number)) catch e {
       reason = match e {
         lines.BadLine(bad) => bad.message
         traffic.TooManyBytes(_) => "the total is over 2^63 - 1 bytes"
@@ -133,9 +143,38 @@ fn read_lines(take input: io.Reader, handle: fn([u8]) fails lines.BadLine | traf
 
       fail BadInput { message: "{name}:{line_number}: {reason}" }
     }
-  })
+
+    input.skip(end + 1)
+    line_number += 1
+  }
+
+  if not unmarked(input.buffered(), line_number).is_empty() {
+    reason = "the last line has no line end, so the input may be cut short"
+    fail BadInput { message: "{name}:{line_number}: {reason}" }
+  }
 }
 
+// Reads until an LF is buffered, and returns where it is, or none if the input ends first.
+fn find_line_end(edit input: io.Reader) -> Size? {
+  claim input.position() == (old input).position()
+
+  var searched = 0
+  while input.fill(searched + 1) > searched {
+    decreases Size.largest() - searched
+
+    if input.buffered()[searched..].find('\n') is some(at) { return searched + at }
+    searched = input.buffered().size
+  }
+
+  none
+}
+
+// Drops a byte order mark from the start of the input.
+fn unmarked(line: [u8], line_number: Int) -> [u8] {
+  if line_number == 1 { line.strip_prefix("\u{feff}") else line } else { line }
+}
+
+// Whether an input is empty, has only a byte order mark, or ends in LF.
 spec fn is_whole(contents: [u8]) -> Bool {
   contents.is_empty() or contents == [0xef, 0xbb, 0xbf] or contents.last() == '\n'
 }
