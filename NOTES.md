@@ -1,17 +1,7 @@
 # Notes
 
 ## Open questions
-- **Will the billing job live in this project?** We assume so. Another project can't `stet add` the
-  library, since its modules are in src/. Moving them to the top would allow that.
-- **Does "a rollup at any prefix" include one that isn't listed?** We assume so. That, and adding a
-  prefix after the records are in, needs a total for each address, so memory grows with the number
-  of distinct addresses (but not with the number of records).
-- **Is ::ffff:10.0.0.1 an IPv4 address?** We assume so, since some collectors write IPv4 that way.
-  It's counted as 10.0.0.1, and ::ffff:10.0.0.0/104 is 10.0.0.0/8. So ::ffff:0:0/96, which lists of
-  reserved IPv6 blocks often have, is 0.0.0.0/0, and takes all the IPv4 traffic that would have been
-  unmatched. No IPv6 prefix outside it, not even ::/0, gets IPv4 traffic.
-- **Source or destination?** A record has one address, and whoever exports it chooses which. To bill
-  both directions, make a rollup for each.
+None.
 
 ## Rules that must always hold
 1. No byte is billed twice or to the wrong block. A record's bytes go to the longest listed prefix
@@ -35,8 +25,8 @@
   can look alike.
 - Withdrawing a prefix that isn't listed is an error. The command applies every `--add` before any
   `--withdraw`.
-- A prefix that isn't listed has a rollup and children, but no direct bytes. In the tree, what its
-  children leave is called "other".
+- A rollup may be asked for at a prefix that isn't listed. It has children too, but no direct bytes.
+  In the tree, what its children leave is called "other".
 - Equal weights are ranked by address, with IPv4 first.
 - The tree leaves out a "direct" or "other" line that would be 0, and a "direct" line that would only
   repeat a prefix with no children. Shares are of its first line.

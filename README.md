@@ -4,6 +4,14 @@ A library, with a small command, that adds up flow records by IPv4 and IPv6 pref
 bytes go to the longest listed prefix that contains its address, as that prefix's *direct* bytes, or
 else to the *unmatched* bucket. A prefix's *rollup* is its direct bytes plus its children's rollups.
 
+A record has one address, and whoever exports it chooses the source or the destination. To bill both
+directions, make a rollup for each.
+
+An IPv4-mapped address or prefix is IPv4: ::ffff:10.0.0.1 is 10.0.0.1, and ::ffff:10.0.0.0/104 is
+10.0.0.0/8. **So ::ffff:0:0/96, which lists of reserved IPv6 blocks often have, means 0.0.0.0/0,** and
+takes all the IPv4 traffic that would have been unmatched. No IPv6 prefix outside it, not even ::/0,
+gets IPv4 traffic.
+
 ## The command
 
     $ stet build -o tmp/flow-rollup
@@ -34,18 +42,19 @@ option turns that off:
 
 **A file that's cut exactly between lines isn't noticed.**
 
-`--top` and `--depth` trim the tree, and `--under PREFIX` starts it at any prefix. `--add PREFIX` and
-`--withdraw PREFIX` change the list for one run. It exits with 1 for a bad or unfinished line or a
-bad withdrawal, with 2 for a bad option or a file that can't be read, and with 3 if output was lost.
-A closed pipe, as after `| head`, ends it with the usual 141.
+`--top` and `--depth` trim the tree, and `--under PREFIX` starts it at any prefix, listed or not.
+`--add PREFIX` and `--withdraw PREFIX` change the list for one run. It exits with 1 for a bad or
+unfinished line or a bad withdrawal, with 2 for a bad option or a file that can't be read, and with 3
+if output was lost. A closed pipe, as after `| head`, ends it with the usual 141.
 
 Memory grows with the prefixes and the distinct addresses. A million prefixes and 100 million records
 from 10 million addresses took about 50 seconds and 840 MB.
 
 ## The library
 
-A billing job charges for direct bytes, since nested prefixes' rollups overlap. As
-src/billing/main.stet, this prints `10.0.0.0/8 40` and `10.1.0.0/16 1500`.
+A billing job lives in this project, since another project can't `stet add` the modules in src/. It
+charges for direct bytes, since nested prefixes' rollups overlap. As src/billing/main.stet, this
+prints `10.0.0.0/8 40` and `10.1.0.0/16 1500`.
 
 ```stet
 import /src/lines
