@@ -17,14 +17,24 @@ None.
 7. Input that can't be counted is refused, and is never skipped or counted in part.
 8. Input that stops in the middle of a line is never counted, however long it is and wherever in the
    line it stops.
+9. Every byte is on exactly one row of a bill. A customer is charged for just the records whose
+   longest named prefix is theirs, and both bills agree on that.
+10. Adding or withdrawing a prefix that has no name changes no customer's bytes.
+11. A prefix has at most one name. A second one is refused, and never replaces the first.
 
 ## Other rules
 - A prefix with bits set past its length, such as 10.1.0.0/8, is refused and not rounded. A bare
   address is a prefix of that one address.
-- A prefix that's listed twice counts once. A record that appears twice counts twice, since two flows
-  can look alike.
+- A prefix that's listed twice counts once, and has a name if either line gives one. A record that
+  appears twice counts twice, since two flows can look alike.
+- Two names clash only on the same prefix, however it's spelled. The message gives the prefix as the
+  tree would print it, and the earlier name first.
 - Withdrawing a prefix that isn't listed is an error. The command applies every `--add` before any
-  `--withdraw`.
+  `--withdraw`, so a clash is refused even if its prefix is then withdrawn.
+- A withdrawn prefix loses its name, and may be listed again with another or with none.
+- The library says whose any prefix is, listed or not, by the longest named prefix that covers it.
+- `--add PREFIX=` has a malformed name, though a comma with nothing after it gives no name in the list.
+- `--bill` is refused with `--top` or `--depth` even if they're given their usual values.
 - A rollup may be asked for at a prefix that isn't listed. It has children too, but no direct bytes.
   In the tree, what its children leave is called "other".
 - Equal weights are ranked by address, with IPv4 first.
@@ -33,6 +43,7 @@ None.
 - A comment with a CR or an LF and more text after it makes its line bad, since the lines after it
   would otherwise be skipped. That happens if a line in a file ends in a bare CR, or if a caller of
   the library doesn't split its lines.
-- Only blanks, tabs and one comma may come between an address and its count.
-- The command stops at the first bad line, such as a CSV header, names it, and prints no tree. It
-  reads the list before the records, and reports a bad line before a later one that has no end.
+- Only blanks, tabs and one comma may come between an address and its count, or a prefix and its name.
+- The command stops at the first bad line, such as a CSV header or a clash, names it, and prints no
+  tree or bill. It reads the list, then each `--add` in order, and then the records. It reports a bad
+  line before a later one that has no end.
