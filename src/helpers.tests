@@ -1,10 +1,17 @@
 import addr
+import ./customers { Listing }
 import ./prefixes { Address, Prefix }
 import ./traffic { ByteCount, Record }
 
 pub fn address(text: Str) -> Address { Address.parse(text) else panic("bad address") }
 
 pub fn prefix(text: Str) -> Prefix { Prefix.parse(text) else panic("bad prefix") }
+
+pub fn named(text: Str, name: Str) -> Listing {
+  Listing { prefix: prefix(text), name: customers.parse_name(name) else panic("bad name") }
+}
+
+pub fn unnamed(text: Str) -> Listing { Listing { prefix: prefix(text) } }
 
 // A generated address, from few enough that prefixes often nest, touch or repeat. Its varying bits
 // are at each end, and in IPv6 also on each side of the boundary between the two words.

@@ -5,6 +5,7 @@ pub module
 part proofs/lines
 
 import addr
+import ./customers { Listing }
 import ./prefixes { Address, Prefix, is_prefix_text }
 import ./traffic { ByteCount, Record }
 
@@ -12,13 +13,14 @@ pub table BadLine | message: Str {
   bad_prefix      | "expected a prefix such as 10.0.0.0/8, with no bits set past its length"
   bad_address     | "expected an IPv4 or IPv6 address"
   bad_count       | "expected one byte count after the address, from 0 to 2^63 - 1"
+  bad_name        | "expected one customer name after the prefix"
 }
 
 const blanks = ascii_set(" \t")
 const separators = ascii_set(" \t,")
 const line_ends = ascii_set("\r\n")
 
-// Reads a line such as "10.0.0.0/8". Returns none if it's blank.
+// Reads a line such as "10.0.0.0/8", which can't have a name. Returns none if it's blank.
 pub fn parse_prefix(line: [u8]) -> Prefix? fails BadLine {
   claim never panics
   claim if has_a_later_entry(line) { fails }
@@ -32,6 +34,23 @@ pub fn parse_prefix(line: [u8]) -> Prefix? fails BadLine {
   text = try content_of(line)
   prefix = Prefix.parse(text) else fail BadLine.bad_prefix
   prefix
+}
+
+// Reads a line such as "10.1.0.0/16 acme" or "10.0.0.0/8". Returns none if it's blank.
+pub fn parse_listing(line: [u8]) -> Listing? fails BadLine {
+  text = try content_of(line)
+  read_listing(text)
+}
+
+fn read_listing(text: [u8]) -> Listing fails BadLine {
+  prefix_end = text.find_in(separators) else text.size
+  prefix = Prefix.parse(text[..prefix_end]) else fail BadLine.bad_prefix
+
+  word = after_gap(text[prefix_end..])
+  if word.is_empty() { return Listing { prefix } }
+
+  name = customers.parse_name(word) else fail BadLine.bad_name
+  Listing { prefix, name }
 }
 
 // Reads a line such as "10.0.0.1 1500" or "10.0.0.1,1500". Returns none if it's blank.
@@ -64,8 +83,7 @@ fn read_record(text: [u8]) -> Record fails BadLine {
   address_end = text.find_in(separators) else text.size
   address = Address.parse(text[..address_end]) else fail BadLine.bad_address
 
-  rest = text[address_end..].trim_start_chars(blanks)
-  digits = (rest.strip_prefix(",") else rest).trim_start_chars(blanks)
+  digits = after_gap(text[address_end..])
   prove every end: Size, start: Size, record: Record {
     if splits_into(text, end, start, record) { end == address_end and digits == text[start..] }
   } by {
@@ -76,6 +94,12 @@ fn read_record(text: [u8]) -> Record fails BadLine {
   bytes = digits.parse_digits(10) else fail BadLine.bad_count
   prove splits_into(text, address_end, text.size - digits.size, Record { address, bytes })
   Record { address, bytes: ByteCount(bytes) }
+}
+
+// Skips blanks and tabs, with at most one comma among them.
+inline fn after_gap(text: [u8]) -> [u8] {
+  rest = text.trim_start_chars(blanks)
+  (rest.strip_prefix(",") else rest).trim_start_chars(blanks)
 }
 
 // Whether the text is the record's address, a gap and its byte count, with nothing left over.

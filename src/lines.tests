@@ -1,9 +1,9 @@
 import addr
-import ./helpers { prefix, record }
+import ./helpers { named, prefix, record, unnamed }
 
 test "a blank line or a comment holds nothing" {
   line = each("", " \t", "# 10.0.0.1 5", "  #")
-  expect parse_prefix(line) is none and parse_record(line) is none
+  expect parse_prefix(line) is none and parse_record(line) is none and parse_listing(line) is none
 }
 
 test "a prefix may have space and a comment around it" {
@@ -36,6 +36,7 @@ test "a comment can't hide lines that end in a bare CR" {
 test "no line causes a panic" (line: List<u8>) {
   _ = parse_record(line) catch _ { none }
   _ = parse_prefix(line) catch _ { none }
+  _ = parse_listing(line) catch _ { none }
 }
 
 test "a comment can't hide lines that end in LF" {
@@ -46,4 +47,58 @@ test "a comment can't hide lines that end in LF" {
 
 test "a count isn't taken from the next line" {
   expect parse_record("10.0.0.1{each(" ", ",", " , ")}{each("\r", "\n", "\r\n")}5") fails :bad_count
+}
+
+test "a name follows its prefix after the same gap as in a record" {
+  gap = each(" ", "\t", ",", " ,\t ", "   ")
+  name = each("a", "Z", "acme", "Zed-2_b.example.")
+  line = "{each("", " ")}10.1.0.0/16{gap}{name}{each("", " ", "\r", "# birch", " # birch\r")}"
+  expect parse_listing(line) == named("10.1.0.0/16", name)
+}
+
+test "a comma or a comment gives no name" {
+  rest = each("", ",", " , ", ",\r", "#acme", " # acme", ", # acme")
+  expect parse_listing("10.1.0.0/16{rest}") == unnamed("10.1.0.0/16")
+}
+
+test "a name is never read in part" {
+  name = each(
+    "Acme Ltd",
+    "acme,",
+    "acme,birch",
+    ",",
+    ",acme",
+    "3com",
+    "-acme",
+    "_acme",
+    ".acme",
+    "a=b",
+    "a/b",
+    "café",
+    "é",
+    "\"acme\"",
+    "(unassigned)",
+    "11.0.0.0/8",
+    "fe80::1",
+    "a\u{0}",
+  )
+  expect parse_listing("10.1.0.0/16,{name}") fails :bad_name
+  expect parse_listing(concat(["10.1.0.0/16 a", [0xff]])) fails :bad_name
+}
+
+test "a bad prefix is reported before its name" {
+  line = each("10.1.0.0/8 acme", "10.1.0.0/8 3com", "acme", ",acme", "10.1.0.0/16=acme", "::/0acme")
+  expect parse_listing(line) fails :bad_prefix
+}
+
+test "a name isn't taken from the next line, and can't hide one" {
+  end = each("\r", "\n", "\r\n")
+  expect parse_listing("10.1.0.0/16{end}acme") fails :bad_prefix
+  expect parse_listing("10.1.0.0/16{each(" ", ",")}{end}acme") fails :bad_name
+  expect parse_listing("10.1.0.0/16 {each("acme", "acme # a", "# a")}{end}::/0") fails :bad_name
+  expect parse_listing("# blocks{end}10.1.0.0/16 acme") fails :bad_prefix
+}
+
+test "parse_prefix refuses a name, and doesn't drop it" {
+  expect parse_prefix(each("10.1.0.0/16 acme", "10.1.0.0/16,")) fails :bad_prefix
 }
