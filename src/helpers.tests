@@ -1,5 +1,5 @@
 import addr
-import ./customers { Listing }
+import ./customers { Listing, PrefixList }
 import ./prefixes { Address, Prefix }
 import ./traffic { ByteCount, Record }
 
@@ -12,6 +12,12 @@ pub fn named(text: Str, name: Str) -> Listing {
 }
 
 pub fn unnamed(text: Str) -> Listing { Listing { prefix: prefix(text) } }
+
+pub fn list_of(listings: [Listing]) -> PrefixList {
+  var list = PrefixList.new()
+  for listing in listings { list.add(listing) }
+  list
+}
 
 // A generated address, from few enough that prefixes often nest, touch or repeat. Its varying bits
 // are at each end, and in IPv6 also on each side of the boundary between the two words.

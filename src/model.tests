@@ -1,12 +1,17 @@
 // Compares a Tally with a slow model, which is written from the spec's words on std's networks.
 
 import addr { Addr, Net }
-import ./helpers { Block, Spot, prefix }
+import ./customers { Clash, Name }
+import ./helpers { Block, Spot, list_of, named, prefix }
 import ./prefixes { Address }
 import ./rollups { NotListed, Tally }
 import ./traffic { Record }
 
-type Model { listed: List<Net> = [], records: List<(Addr, Int)> = [] }
+type Model {
+  listed: List<Net> = [],
+  names: Map<Net, Name> = Map(),
+  records: List<(Addr, Int)> = [],
+}
 
 fn Model.longest_match(self, address: Addr) -> Net? {
   @listed
@@ -17,6 +22,11 @@ fn Model.longest_match(self, address: Addr) -> Net? {
 fn Model.parent(self, child: Net) -> Net? {
   around = @listed.filter(network => network != child and network.contains_net(child))
   around.max_by(network => network.prefix_length)
+}
+
+fn Model.customer(self, network: Net) -> Name? {
+  if @names.get(network) is some(name) { return name }
+  @customer(try @parent(network))
 }
 
 // With no network, this is the unmatched bucket.
@@ -45,7 +55,19 @@ fn Model.ranked_unmatched(self) -> List<Record> {
   ranked.map(entry => Record { address: Address.of(entry.key), bytes: entry.value })
 }
 
-type Step = add(List<Block>) | withdraw(position: u8) | record(Spot, bytes: u16)
+// Their ASCII order isn't a dictionary's, and one begins with another.
+table Customer | written: Name {
+  acme         | "acme"
+  acme_two     | "acme-2"
+  upper_acme   | "Acme"
+  zed          | "Zed"
+}
+
+type Step =
+  | add(List<Block>)
+  | name(Block, Customer)
+  | withdraw(position: u8)
+  | record(Spot, bytes: u16)
 
 fn apply(step: Step, edit tally: Tally, edit model: Model) {
   match step {
@@ -53,11 +75,22 @@ fn apply(step: Step, edit tally: Tally, edit model: Model) {
       tally.add_prefixes(blocks.map(block => block.prefix()))
       for block in blocks { model.listed.push_unique(block.network()) }
     }
+    :name(block, customer) => {
+      list = list_of([named("{block.network()}", customer.written)])
+      if model.names.get(block.network()) is some(earlier) and earlier != customer.written {
+        expect tally.add_list(list) fails Clash { .. }
+      } else {
+        tally.add_list(list)
+        model.listed.push_unique(block.network())
+        model.names[block.network()] = customer.written
+      }
+    }
     :withdraw(_) if model.listed.is_empty() => {
       expect tally.withdraw(prefix("0.0.0.0/0")) fails NotListed { .. }
     }
     :withdraw(position) => {
       gone = model.listed.remove(Int(position) % model.listed.size)
+      model.names.swap_remove(gone)
       tally.withdraw(prefix("{gone}"))
       expect tally.direct(prefix("{gone}")) is none
     }
@@ -87,14 +120,17 @@ test "every answer matches the model's" (steps: List<Step>, probe: Block, limit:
   for network in model.listed {
     expect tally.direct(prefix("{network}")) == model.direct(network)
     expect tally.rollup(prefix("{network}")) == model.rollup(network)
+    expect tally.name_of(prefix("{network}")) == model.names.get(network)
+    expect tally.customer_of(prefix("{network}")) == model.customer(network)
     expect_same_children(tally, model, network, limit)
   }
 
   expect tally.longest_match(probe.spot.address())
     == model.longest_match(probe.spot.raw()).map(network => prefix("{network}"))
 
-  // A prefix has the same rollup whether or not it's listed.
+  // A prefix has the same rollup and customer whether or not it's listed.
   model.listed.push_unique(probe.network())
   expect tally.rollup(probe.prefix()) == model.rollup(probe.network())
+  expect tally.customer_of(probe.prefix()) == model.customer(probe.network())
   expect_same_children(tally, model, probe.network(), limit)
 }

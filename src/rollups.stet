@@ -7,6 +7,7 @@ must only panic explicitly
 
 part laws, proofs/rollups
 
+import ./customers { Name, PrefixList }
 import ./prefixes { Address, Prefix }
 import ./traffic { Record, Traffic, has_address, record_bytes_at, record_bytes_in }
 import ./trie { Trie, are_in_order, is_inside }
@@ -17,7 +18,7 @@ pub type Subtotal = trie.Subtotal
 pub data NotListed { prefix: Prefix }
 
 // A list of prefixes, and the records that have been counted. They may be added in any order.
-pub type Tally { traffic: Traffic, listed: Trie }
+pub type Tally { traffic: Traffic, listed: Trie, names: Map<Prefix, Name> }
   // Each listed prefix has the bytes of just the records that are in it.
   claim every prefix: Prefix {
     if @listed.stored(prefix) is some(bytes) { bytes == record_bytes_in(@traffic.records, prefix) }
@@ -31,7 +32,7 @@ pub spec fn Tally.lists(self, prefix: Prefix) -> Bool { @listed.stored(prefix) i
 pub fn Tally.new() -> Tally {
   claim result.records().is_empty() and every prefix: Prefix { not result.lists(prefix) }
 
-  Tally { traffic: Traffic.new(), listed: Trie.new() }
+  Tally { traffic: Traffic.new(), listed: Trie.new(), names: Map() }
 }
 
 // Lists some prefixes, which get their share of the records so far. Listing one twice does nothing.
@@ -46,6 +47,14 @@ pub fn Tally.add_prefixes(edit self, added: [Prefix]) {
 
   counted = count_traffic(@traffic, added)
   for prefix in added { @listed.set(prefix, counted.get(prefix)) }
+}
+
+// Lists some prefixes as `add_prefixes` does, and gives them their names. It fails with Clash if
+// one already has another name, and then nothing changes.
+pub fn Tally.add_list(edit self, list: PrefixList) fails customers.Clash {
+  for prefix, name in list.names { customers.refuse_clash(@names, prefix, name) }
+  @add_prefixes(list.prefixes)
+  for prefix, name in list.names { @names[prefix] = name }
 }
 
 // Returns a trie of just these prefixes, with the traffic's bytes in each.
@@ -78,7 +87,7 @@ fn count_traffic(seen: Traffic, added: [Prefix]) -> Trie {
   counted
 }
 
-// Takes a prefix off the list. It fails with NotListed if it isn't there.
+// Takes a prefix off the list, and forgets its name. It fails with NotListed if it isn't there.
 pub fn Tally.withdraw(edit self, prefix: Prefix) fails NotListed {
   claim never panics except ["deep recursion"]
 
@@ -102,6 +111,7 @@ pub fn Tally.withdraw(edit self, prefix: Prefix) fails NotListed {
 
   if @listed.get(prefix) is none { fail NotListed { prefix } }
   @listed.set(prefix, none)
+  @names.swap_remove(prefix)
 }
 
 // Whether `ancestor` is the smallest listed prefix around `prefix`, or is none and there isn't one.
@@ -162,6 +172,19 @@ pub fn Tally.longest_match(self, address: Address) -> Prefix? {
   }
 
   @listed.find_smallest(address)
+}
+
+// Returns the name that this very prefix was given, if any.
+pub fn Tally.name_of(self, prefix: Prefix) -> Name? { @names.get(prefix) }
+
+// Returns whose a prefix is, listed or not. That's the name of the longest named prefix that covers
+// it, or none if it's unassigned.
+pub fn Tally.customer_of(self, prefix: Prefix) -> Name? {
+  for outer in @listed.covering(prefix) {
+    if @names.get(outer) is some(name) { return name }
+  }
+
+  none
 }
 
 // Returns the immediate children of any prefix, listed or not, in order of address. With no parent,

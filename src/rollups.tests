@@ -1,4 +1,4 @@
-import ./helpers { address, prefix, record }
+import ./helpers { address, list_of, named, prefix, record, unnamed }
 
 // An ISP's /8 with two customers, one of whom has a subnet, and an IPv6 block.
 fn sample() -> Tally {
@@ -135,4 +135,44 @@ test "the heaviest unmatched addresses come first, and ties go by address" {
   ]
   limit = each(0..=6)
   expect tally.heaviest_unmatched(limit) == ranked.first_items(limit)
+}
+
+// The sample, with the ISP's name on its /8 and a customer's on one /16.
+fn named_sample() -> Tally {
+  var tally = sample()
+  tally.add_list(list_of([named("10.1.0.0/16", "acme"), named("10.0.0.0/8", "isp")]))
+  tally
+}
+
+test "a prefix belongs to its nearest named ancestor, unless it has a name of its own" {
+  tally = named_sample()
+  expect tally.customer_of(prefix(each("10.1.0.0/16", "10.1.2.0/24", "10.1.2.3"))) == "acme"
+  expect tally.customer_of(prefix(each("10.0.0.0/8", "10.2.0.0/16", "10.0.0.0/15"))) == "isp"
+  expect tally.customer_of(prefix(each("2001:db8::/32", "10.0.0.0/7", "11.0.0.0"))) is none
+  expect tally.name_of(prefix("10.1.0.0/16")) == "acme"
+  expect tally.name_of(prefix("10.1.2.0/24")) is none
+}
+
+test "a name stays when its prefix is listed again without one" {
+  var tally = named_sample()
+  tally.add_prefixes([prefix("10.1.0.0/16")])
+  tally.add_list(list_of([unnamed("10.1.0.0/16")]))
+  expect tally.name_of(prefix("10.1.0.0/16")) == "acme"
+}
+
+test "a withdrawn prefix loses its name" {
+  var tally = named_sample()
+  tally.withdraw(prefix("10.1.0.0/16"))
+  expect tally.customer_of(prefix("10.1.2.0/24")) == "isp"
+  tally.add_prefixes([prefix("10.1.0.0/16")])
+  expect tally.name_of(prefix("10.1.0.0/16")) is none
+  tally.add_list(list_of([named("10.1.0.0/16", "birch")]))
+  expect tally.customer_of(prefix("10.1.2.0/24")) == "birch"
+}
+
+test "none of a list is added if it clashes with an earlier one" {
+  var tally = named_sample()
+  list = list_of([named("11.0.0.0/8", "cedar"), named("10.1.0.0/16", "birch")])
+  expect tally.add_list(list) fails customers.Clash { earlier: "acme", later: "birch", .. }
+  expect tally.direct(prefix("11.0.0.0/8")) is none and tally.names == named_sample().names
 }

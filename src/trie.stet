@@ -89,6 +89,14 @@ pub fn Trie.find_smallest(self, address: Address) -> Prefix? {
   @v4.find_smallest(address) else @v6.find_smallest(address)
 }
 
+// Returns the prefixes in the trie that cover this one, longest first.
+pub fn Trie.covering(self, prefix: Prefix) -> List<Prefix> {
+  var found = List<Prefix>()
+  @v4.push_covering(prefix, edit found)
+  @v6.push_covering(prefix, edit found)
+  found
+}
+
 // Returns the outermost prefixes inside `parent`, or in the whole trie, in order of address.
 pub fn Trie.outermost(self, parent: Prefix?) -> List<Subtotal> {
   claim every child in result {
@@ -260,6 +268,17 @@ fn Branch.find_smallest(self, address: Address) -> Prefix? {
   }
 
   if below is none and node.bytes is not none { node.prefix } else { below }
+}
+
+fn Branch.push_covering(self, prefix: Prefix, edit found: List<Prefix>) {
+  :node(node) = self else return
+  if not node.prefix.covers(prefix) { return }
+  match node.prefix.half_of(prefix.first) {
+    :lower => node.lower.push_covering(prefix, edit found)
+    :upper => node.upper.push_covering(prefix, edit found)
+  }
+
+  if node.bytes is not none { found.push(node.prefix) }
 }
 
 spec fn Branch.outermost(self, parent: Prefix?) -> [Subtotal] {
