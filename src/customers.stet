@@ -18,6 +18,24 @@ pub fn parse_name(text: [u8]) -> Name? { Name.of(try text.utf8()) }
 // A line of the list.
 pub data Listing { prefix: Prefix, name: Name? = none }
 
+// As an option's value, it's PREFIX or PREFIX=NAME.
+pub Listing is Shown {
+  fn text(self) -> Text {
+    if @name is some(name) { "{@prefix}={name}" } else { "{@prefix}" }
+  }
+}
+
+pub Listing is FromText {
+  misfit = "must be a prefix such as 10.0.0.0/8, with no bits set past its length, or PREFIX=NAME"
+
+  fn read(text: Str) -> Listing? {
+    (before, after) = text.cut('=')
+    prefix = try Prefix.parse(before)
+    word = after else return Listing { prefix }
+    Listing { prefix, name: try parse_name(word) }
+  }
+}
+
 // A prefix was given two different names.
 pub data Clash { prefix: Prefix, earlier: Name, later: Name }
 
@@ -39,6 +57,22 @@ pub fn PrefixList.add(edit self, listing: Listing) fails Clash {
   }
 
   @prefixes.push(listing.prefix)
+}
+
+// Whether this list is `before` with one more line.
+pub spec fn PrefixList.is_extension(self, before: PrefixList, listing: Listing) -> Bool {
+  @prefixes == before.prefixes + [listing.prefix] and every prefix: Prefix {
+    @names.get(prefix)
+      == if prefix == listing.prefix and listing.name is not none {
+        listing.name
+      } else {
+        before.names.get(prefix)
+      }
+  }
+}
+
+pub spec fn PrefixList.clashes_with(self, listing: Listing) -> Bool {
+  @names.get(listing.prefix) is some(earlier) and listing.name is some(later) and earlier != later
 }
 
 internal fn refuse_clash(names: Map<Prefix, Name>, prefix: Prefix, later: Name) fails Clash {

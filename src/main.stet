@@ -7,6 +7,7 @@ must only panic explicitly
 import cli
 import io
 import system
+import ./customers { Clash, Listing, PrefixList }
 import ./lines
 import ./outline { Trim }
 import ./prefixes { Prefix }
@@ -15,12 +16,12 @@ import ./traffic
 
 // Prints a trimmed tree of the bytes that each prefix carried.
 data Options {
-  list: cli.File,            // a prefix on each line
+  list: cli.File,            // a prefix on each line, and its customer's name if it has one
   records: cli.FileOrDash?,  // an address and a byte count on each line (default: standard input)
   under: Prefix?,            // show only the tree under this prefix, listed or not
   top: Size = 5,             // how many children to name under each line
   depth: Size = 3,           // how many levels to show
-  add: List<Prefix>,         // list this prefix too
+  add: List<Listing>,        // list this prefix too, or with PREFIX=NAME list it for a customer
   withdraw: List<Prefix>,    // take this prefix off the list
 }
 
@@ -46,6 +47,7 @@ fn main() -> u8 {
   tally = load(options) catch e {
     return match e {
       BadInput(bad) => io.report(1, "flow-rollup: {system.unquoted_line(bad.message)}")
+      Clash(clash) => io.report(1, "flow-rollup: {system.unquoted_line("{clash}")}")
       rollups.NotListed(missing) => io.report(
         1,
         "flow-rollup: can't withdraw {system.unquoted_line("{missing.prefix}")}, which isn't listed",
@@ -65,7 +67,9 @@ fn main() -> u8 {
 fn load(options: Options) -> Tally {
   // No refusal is passed over, and both inputs are read to their ends.
   claim if succeeds {
-    lines.parse_prefix never failed
+    lines.parse_listing never failed
+      and PrefixList.add never failed
+      and Tally.add_list never failed
       and lines.parse_record never failed
       and Tally.add_record never failed
       and Tally.withdraw never failed
@@ -74,26 +78,35 @@ fn load(options: Options) -> Tally {
       and read_lines.calls.size == 2
   }
 
-  var listed = copy options.add
-  read_lines(io.reader(options.list.path()), line => list_line(edit listed, line))
+  var list = PrefixList.new()
+  read_lines(io.reader(options.list.path()), line => list_line(edit list, line))
+  for listing in options.add { list.add(listing) }
 
   var tally = Tally.new()
   read_lines(io.reader_or_stdin(options.records?.path()), line => count_line(edit tally, line))
 
   // With the records in first, each address walks the trie once, however many records it has.
-  tally.add_prefixes(listed)
+  tally.add_list(list)
   for prefix in options.withdraw { tally.withdraw(prefix) }
   tally
 }
 
-fn list_line(edit listed: List<Prefix>, line: [u8]) {
-  // A prefix is listed, and only a blank line is passed over.
-  claim succeeds == lines.parse_prefix(line) succeeds
+fn list_line(edit list: PrefixList, line: [u8]) {
+  // A prefix is listed with its name, and only a blank line is passed over.
   claim if succeeds {
-    listed == old listed + if lines.parse_prefix(line) is some(prefix) { [prefix] } else { [] }
+    if lines.parse_listing(line) is some(listing) {
+      list.is_extension(old list, listing)
+    } else {
+      identical(list, old list)
+    }
   }
 
-  if lines.parse_prefix(line) is some(prefix) { listed.push(prefix) }
+  // A good line is refused only if its prefix has another name.
+  claim if lines.parse_listing(line) returns parsed {
+    fails == (parsed is some(listing) and (old list).clashes_with(listing))
+  }
+
+  if lines.parse_listing(line) is some(listing) { list.add(listing) }
 }
 
 fn count_line(edit tally: Tally, line: [u8]) {
@@ -114,7 +127,10 @@ fn count_line(edit tally: Tally, line: [u8]) {
 
 // Hands on each line that ends in LF. The CR of a CR LF is left on, since src/lines.stet takes it
 // for space. Stops at the first line that's refused or has no end, and says where it is.
-fn read_lines(take input: io.Reader, handle: fn([u8]) fails lines.BadLine | traffic.TooManyBytes) {
+fn read_lines(
+  take input: io.Reader,
+  handle: fn([u8]) fails lines.BadLine | Clash | traffic.TooManyBytes,
+) {
   proved require input.position() == 0 and input.end == system.no_limit
 
   // Input that stops partway through a line is never accepted.
@@ -136,8 +152,9 @@ fn read_lines(take input: io.Reader, handle: fn([u8]) fails lines.BadLine | traf
     }
 
     handle(unmarked(input.buffered()[..end], line_number)) catch e {
-      reason = match e {
+      reason: Text = match e {
         lines.BadLine(bad) => bad.message
+        Clash(clash) => "{clash}"
         traffic.TooManyBytes(_) => "the total is over 2^63 - 1 bytes"
       }
 

@@ -2,6 +2,28 @@
 
 import server/scenarios { CommandResult, run_command, start_command, write_file }
 
+const named_list = """
+  10.0.0.0/8  # announced
+  10.1.0.0/16 acme
+  10.1.2.0/24,
+  10.1.2.128/25, birch  # resold
+  10.1.0.0/24
+  10.9.0.0/16\tZed-2
+  2001:db8:a::/48,acme
+  10.1.0.0/16
+
+  """
+
+const day_of_records = """
+  10.1.9.9 1000
+  10.1.2.3 200
+  10.1.2.200 30
+  10.5.0.1 4
+  2001:db8:a::1 50000
+  192.0.2.1 600
+
+  """
+
 fn with_files(scene: fn()) {
   files = [
     ("list", "# Ours\n10.0.0.0/8\n10.1.0.0/16  # Acme\n\n10.2.0.0/16\n10.0.0.0/8\n"),
@@ -9,6 +31,8 @@ fn with_files(scene: fn()) {
       "flows",
       "10.1.0.1 300\r\n10.2.0.1,200\r\n::ffff:10.1.0.1 100\r\n10.9.0.1 150\r\n2001:db8::1 250\n",
     ),
+    ("named", named_list),
+    ("day", day_of_records),
     ("typo", "10.0.0.0/8\n10.1.0.0/8\n"),
   ]
   scenarios.run(main, autostart: false, files: files.map(x => (x.0, x.1.bytes)), scene)
@@ -317,5 +341,75 @@ test "a pause in a pipe isn't a cut, wherever it comes" with scenarios {
     } else {
       expect figures(run) == [1525]
     }
+  })
+}
+
+test "the tree shows the name of a prefix that has its own" with scenarios {
+  tree = """
+    bytes   share  prefix
+    1,230  100.0%  10.1.0.0/16 acme
+      230   18.7%  ├─ 10.1.2.0/24
+       30    2.4%  │  ├─ 10.1.2.128/25 birch
+      200   16.3%  │  └─ direct
+        0    0.0%  ├─ 10.1.0.0/24
+    1,000   81.3%  └─ direct
+    """
+  with_files(() => {
+    expect run_command("named day --under 10.1.0.0/16") == printed(tree)
+  })
+}
+
+test "a name comes with --add, and goes with --withdraw" with scenarios {
+  tree = """
+    bytes   share  prefix
+    1,230  100.0%  10.1.0.0/16 (not listed)
+      230   18.7%  ├─ 10.1.2.0/24 cedar
+       30    2.4%  │  ├─ 10.1.2.128/25 birch
+      200   16.3%  │  └─ direct
+        0    0.0%  ├─ 10.1.0.0/24
+    1,000   81.3%  └─ other
+    """
+  changes = "--add 10.1.2.0/24=cedar --add 10.1.2.128/25 --withdraw 10.1.0.0/16"
+  with_files(() => {
+    expect run_command("named day --under 10.1.0.0/16 {changes}") == printed(tree)
+  })
+}
+
+test "a bad name is a bad line in the list, and a bad option after --add" with scenarios {
+  with_files(() => {
+    write_file("bad", "10.0.0.0/8 ours\n10.1.0.0/16 Acme Ltd\n")
+    expect run_command("bad day")
+      == refused(1, "bad:2: expected one customer name after the prefix")
+
+    run = run_command("named day --add 11.0.0.0/8={each("", "3com", "a=b", "a,", "a#b", "é")}")
+    expect run.exit_code == 2 and run.stdout == ""
+    expect run_command("named day --add {each("=a", "11.1.0.0/8=a", "11.0.0.0/8,a")}").exit_code
+      == 2
+  })
+}
+
+test "a second name for a prefix is refused, even if it's then withdrawn" with scenarios {
+  options = each("", " --withdraw 10.1.0.0/16")
+  with_files(() => {
+    write_file("clash", "10.1.0.0/16 acme\n10.1.0.0/16\n::ffff:10.1.0.0/112 Acme\n")
+    expect run_command("clash day{options}")
+      == refused(1, "clash:3: 10.1.0.0/16 is given to both acme and Acme")
+    expect run_command("named day --add 10.1.0.0/16=Zed{options}")
+      == refused(1, "10.1.0.0/16 is given to both acme and Zed")
+    expect run_command("list day --add 10.1.0.0/16=birch --add 10.1.0.0/16=acme{options}")
+      == refused(1, "10.1.0.0/16 is given to both birch and acme")
+  })
+}
+
+test "a clash is reported in its turn" with scenarios {
+  with_files(() => {
+    write_file("clash", "::/0 a\n::/0 b\n{each("typo\n", "::/1")}")
+    expect run_command("clash lost --add ::/0=c")
+      == refused(1, "clash:2: ::/0 is given to both a and b")
+
+    write_file("short", "::/0 acme\n::/0 ac")
+    expect run_command("short day --add ::/0=c") == cut_short("short", 2)
+    expect run_command("named {each("lost", "list")} --add 10.1.0.0/16=c")
+      == refused(1, "10.1.0.0/16 is given to both acme and c")
   })
 }

@@ -4,6 +4,7 @@
 pub module
 
 import unicode
+import ./customers { Name }
 import ./prefixes { Prefix }
 import ./rollups { Subtotal, Tally }
 import ./traffic { record_bytes_in }
@@ -53,11 +54,11 @@ fn total_line(tally: Tally, trim: Trim) -> Line {
 fn prefix_line(tally: Tally, prefix: Prefix, trim: Trim) -> Line {
   decreases 2 * trim.depth
   claim result.bytes == record_bytes_in(tally.records(), prefix)
-  claim if tally.lists(prefix) { result.label == "{prefix}" }
+  claim if tally.lists(prefix) { result.is_labeled(prefix, tally.name_of(prefix)) }
   claim result.parts.is_empty() == (trim.depth == 0 or tally.children(prefix).is_empty())
 
   direct = tally.direct(prefix)
-  label = if direct is none { "{prefix} (not listed)" } else { "{prefix}" }
+  label = if direct is none { "{prefix} (not listed)" } else { listed_label(tally, prefix) }
   rollup = tally.rollup(prefix)
   if trim.depth == 0 { return Line { label, bytes: rollup } }
 
@@ -80,6 +81,10 @@ fn prefix_line(tally: Tally, prefix: Prefix, trim: Trim) -> Line {
   Line { label, bytes: rollup, parts }
 }
 
+fn listed_label(tally: Tally, prefix: Prefix) -> Text {
+  if tally.name_of(prefix) is some(name) { "{prefix} {name}" } else { "{prefix}" }
+}
+
 fn child_lines(tally: Tally, parent: Prefix?, trim: Trim) -> List<Line> {
   decreases 2 * trim.depth + 1
   spec children = tally.children(parent)
@@ -88,15 +93,13 @@ fn child_lines(tally: Tally, parent: Prefix?, trim: Trim) -> List<Line> {
   // The heaviest are named, each beside its own rollup, and the rest share one line.
   spec heaviest = tally.heaviest_children(parent, Size.largest())
   claim result.size == min(children.size, trim.top + 1)
-  claim every at in 0..min(heaviest.size, trim.top) {
-    result[at].shows(heaviest[at].prefix, heaviest[at].bytes)
-  }
+  claim every at in 0..min(heaviest.size, trim.top) { result[at].shows(tally, heaviest[at]) }
 
   ranked = tally.heaviest_children(parent, Size.largest())
   var lines = List<Line>()
   for at, child in ranked.first_items(trim.top) {
     invariant lines.size == at
-    invariant every done in 0..at { lines[done].shows(ranked[done].prefix, ranked[done].bytes) }
+    invariant every done in 0..at { lines[done].shows(tally, ranked[done]) }
     invariant lines.sum(line => line.bytes) == ranked[..at].sum(each => each.bytes)
 
     lines.push(prefix_line(tally, child.prefix, trim))
@@ -118,8 +121,12 @@ fn bytes_of(subtotals: [Subtotal]) -> Int {
   subtotals.sum(subtotal => subtotal.bytes)
 }
 
-spec fn Line.shows(self, prefix: Prefix, bytes: Int) -> Bool {
-  @label == "{prefix}" and @bytes == bytes
+spec fn Line.shows(self, tally: Tally, child: Subtotal) -> Bool {
+  @is_labeled(child.prefix, tally.name_of(child.prefix)) and @bytes == child.bytes
+}
+
+spec fn Line.is_labeled(self, prefix: Prefix, name: Name?) -> Bool {
+  if name is some(own) { @label == "{prefix} {own}" } else { @label == "{prefix}" }
 }
 
 fn unmatched_line(tally: Tally, trim: Trim) -> Line {
