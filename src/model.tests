@@ -1,6 +1,7 @@
 // Compares a Tally with a slow model, which is written from the spec's words on std's networks.
 
 import addr { Addr, Net }
+import ./bills { BlockRow, CustomerBill, CustomerRow }
 import ./customers { Clash, Name }
 import ./helpers { Block, Spot, list_of, named, prefix }
 import ./prefixes { Address }
@@ -53,6 +54,30 @@ fn Model.ranked_unmatched(self) -> List<Record> {
   var ranked = totals.entry_list()
   ranked.sort_with((a, b) => a.value > b.value or (a.value == b.value and a.key.is_before(b.key)))
   ranked.map(entry => Record { address: Address.of(entry.key), bytes: entry.value })
+}
+
+// This goes from each record to its longest named prefix, and never looks at the unnamed ones.
+fn Model.charged(self, customer: Name) -> Int {
+  @records.sum(((address, bytes)) => {
+    around = @names.entry_list().filter(entry => entry.key.contains_exact(address))
+    longest = around.max_by(entry => entry.key.prefix_length) else return 0
+    if longest.value == customer { bytes } else { 0 }
+  })
+}
+
+fn Model.customers(self) -> List<Name> { Set.of(@names.values()).keys().sorted() }
+
+fn Model.block_rows(self, customer: Name?) -> List<BlockRow> {
+  var networks = @listed.filter(network => @customer(network) == customer)
+  networks.sort_with((a, b) => {
+    if a.first == b.first { a.prefix_length < b.prefix_length } else { a.first.is_before(b.first) }
+  })
+
+  networks.map(network => BlockRow {
+    customer,
+    prefix: prefix("{network}"),
+    bytes: @direct(network),
+  })
 }
 
 // Their ASCII order isn't a dictionary's, and one begins with another.
@@ -133,4 +158,34 @@ test "every answer matches the model's" (steps: List<Step>, probe: Block, limit:
   expect tally.rollup(probe.prefix()) == model.rollup(probe.network())
   expect tally.customer_of(probe.prefix()) == model.customer(probe.network())
   expect_same_children(tally, model, probe.network(), limit)
+}
+
+test "both bills match the model's" (steps: List<Step>) {
+  var tally = Tally.new(), model = Model {}
+  for step in steps { apply(step, edit tally, edit model) }
+
+  blocks = bills.by_block(tally)
+  expect blocks.rows
+    == model.customers().flat_map(name => model.block_rows(name)) + model.block_rows(none)
+  expect blocks.unmatched == model.direct(none)
+  expect blocks.rows.sum(row => row.bytes) + blocks.unmatched == tally.total()
+  expect bills.by_customer(tally) == CustomerBill {
+    rows: model.customers()
+      .map(customer => CustomerRow { customer, bytes: model.charged(customer) }),
+    unassigned: model.block_rows(none).sum(row => row.bytes),
+    unmatched: model.direct(none),
+  }
+}
+
+test "a prefix with no name changes no customer's bytes" (steps: List<Step>, extra: Block) {
+  var tally = Tally.new(), model = Model {}
+  for step in steps { apply(step, edit tally, edit model) }
+
+  before = bills.by_customer(tally).rows
+  tally.add_prefixes([extra.prefix()])
+  expect bills.by_customer(tally).rows == before
+  for listed in tally.prefixes() {
+    if tally.name_of(listed) is none { tally.withdraw(listed) }
+    expect bills.by_customer(tally).rows == before
+  }
 }

@@ -174,6 +174,9 @@ pub fn Tally.longest_match(self, address: Address) -> Prefix? {
   @listed.find_smallest(address)
 }
 
+// Returns the listed prefixes in order of address, with the shorter first at the same address.
+pub fn Tally.prefixes(self) -> List<Prefix> { @listed.prefixes() }
+
 // Returns the name that this very prefix was given, if any.
 pub fn Tally.name_of(self, prefix: Prefix) -> Name? { @names.get(prefix) }
 

@@ -89,6 +89,14 @@ pub fn Trie.find_smallest(self, address: Address) -> Prefix? {
   @v4.find_smallest(address) else @v6.find_smallest(address)
 }
 
+// Returns all the prefixes in order of address, with the shorter first at the same address.
+pub fn Trie.prefixes(self) -> List<Prefix> {
+  var found = List<Prefix>()
+  @v4.push_prefixes(edit found)
+  @v6.push_prefixes(edit found)
+  found
+}
+
 // Returns the prefixes in the trie that cover this one, longest first.
 pub fn Trie.covering(self, prefix: Prefix) -> List<Prefix> {
   var found = List<Prefix>()
@@ -268,6 +276,13 @@ fn Branch.find_smallest(self, address: Address) -> Prefix? {
   }
 
   if below is none and node.bytes is not none { node.prefix } else { below }
+}
+
+fn Branch.push_prefixes(self, edit found: List<Prefix>) {
+  :node(node) = self else return
+  if node.bytes is not none { found.push(node.prefix) }
+  node.lower.push_prefixes(edit found)
+  node.upper.push_prefixes(edit found)
 }
 
 fn Branch.push_covering(self, prefix: Prefix, edit found: List<Prefix>) {
