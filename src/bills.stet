@@ -52,3 +52,20 @@ pub fn by_customer(tally: Tally) -> CustomerBill {
   rows = totals.map((customer, bytes) => CustomerRow { customer, bytes })
   CustomerBill { rows, unassigned, unmatched: blocks.unmatched }
 }
+
+pub fn BlockBill.csv(self) -> Text {
+  var text: Text = "customer,prefix,bytes\n"
+  for row in @rows {
+    text.add("{row.customer else "(unassigned)"},{row.prefix},{row.bytes}\n")
+  }
+
+  text.add("(unmatched),,{@unmatched}\n")
+  text
+}
+
+pub fn CustomerBill.csv(self) -> Text {
+  var text: Text = "customer,bytes\n"
+  for row in @rows { text.add("{row.customer},{row.bytes}\n") }
+  text.add("(unassigned),{@unassigned}\n(unmatched),{@unmatched}\n")
+  text
+}

@@ -7,6 +7,7 @@ must only panic explicitly
 import cli
 import io
 import system
+import ./bills
 import ./customers { Clash, Listing, PrefixList }
 import ./lines
 import ./outline { Trim }
@@ -14,32 +15,43 @@ import ./prefixes { Prefix }
 import ./rollups { Tally }
 import ./traffic
 
-// Prints a trimmed tree of the bytes that each prefix carried.
+// Prints a trimmed tree of the bytes that each prefix carried, or a bill.
 data Options {
   list: cli.File,            // a prefix on each line, and its customer's name if it has one
   records: cli.FileOrDash?,  // an address and a byte count on each line (default: standard input)
   under: Prefix?,            // show only the tree under this prefix, listed or not
-  top: Size = 5,             // how many children to name under each line
-  depth: Size = 3,           // how many levels to show
+  top: Size?,                // how many children to name under each line (default: 5)
+  depth: Size?,              // how many levels to show (default: 3)
   add: List<Listing>,        // list this prefix too, or with PREFIX=NAME list it for a customer
   withdraw: List<Prefix>,    // take this prefix off the list
+  bill: Bill?,               // print a bill as CSV, in place of the tree
 }
+  where bill is none or (under is none and top is none and depth is none),
+    "a bill is never trimmed, so --bill can't go with --under, --top or --depth"
+
+type Bill = customers | blocks
 
 Options is cli.Cli {
   list as "PREFIXES",
   records as "RECORDS",
   under as "--under PREFIX",
   add as "--add PREFIX",
-  withdraw as "--withdraw PREFIX"
+  withdraw as "--withdraw PREFIX",
+  bill as "--bill KIND"
 }
 
 type BadInput { message: Text }
 
 fn main() -> u8 {
-  // No tree is printed unless all the input was counted. Once it has begun to read, it exits with 0
-  // only if the tree was printed.
+  // No tree or bill is printed unless all the input was counted. Once it has begun to read, it
+  // exits with 0 only if one was printed.
   claim before outline.draw(drawn, _, _) { last load returned loaded and identical(drawn, loaded) }
-  claim before io.with_stdout(_) { outline.draw returned _ }
+  claim before bills.by_customer(billed) { last load returned loaded and identical(billed, loaded) }
+  claim before bills.by_block(billed) { last load returned loaded and identical(billed, loaded) }
+  claim before io.with_stdout(_) {
+    outline.draw returned _ or bills.CustomerBill.csv returned _ or bills.BlockBill.csv returned _
+  }
+
   claim if result == 0 { io.with_stdout returned _ or load never called }
   claim never uses Stdout except [io.with_stdout, cli.read, cli.report]
 
@@ -56,8 +68,14 @@ fn main() -> u8 {
     }
   }
 
-  tree = outline.draw(tally, options.under, Trim { top: options.top, depth: options.depth })
-  io.with_stdout(print => print(tree)) catch e {
+  trim = Trim { top: options.top else 5, depth: options.depth else 3 }
+  report = match options.bill {
+    none => outline.draw(tally, options.under, trim)
+    some(:customers) => bills.by_customer(tally).csv()
+    some(:blocks) => bills.by_block(tally).csv()
+  }
+
+  io.with_stdout(print => print(report)) catch e {
     return io.report(3, "flow-rollup: the output is incomplete: {e}")
   }
 
