@@ -10,10 +10,23 @@ const name_bytes = ascii_set_where(c => c.is_letter() or c.is_digit() or c is '-
 pub type Name = Text where is_name(it)
 
 fn is_name(text: [u8]) -> Bool {
+  claim result == is_name_text(text)
+
   text.first() is some(first) and first.is_letter() and text.all(c => name_bytes.has(c))
 }
 
-pub fn parse_name(text: [u8]) -> Name? { Name.of(try text.utf8()) }
+pub spec fn is_name_text(text: [u8]) -> Bool {
+  text.size > 0 and every at, c in text {
+    c is 'a'..='z' | 'A'..='Z' or (at > 0 and c is '0'..='9' | '-' | '_' | '.')
+  }
+}
+
+pub fn parse_name(text: [u8]) -> Name? {
+  claim (result is not none) == is_name_text(text)
+  claim if result is some(name) { name.bytes == text }
+
+  Name.of(try text.utf8())
+}
 
 // A line of the list.
 pub data Listing { prefix: Prefix, name: Name? = none }
@@ -46,11 +59,19 @@ pub Clash is Shown {
 // Gathers the lines of a list, so that a clash is found at its own line, and a Tally can still take
 // them all at once.
 pub type PrefixList { pub readonly prefixes: List<Prefix>, pub readonly names: Map<Prefix, Name> }
+  claim every prefix, _ in @names { @prefixes.has(prefix) }
 
-pub fn PrefixList.new() -> PrefixList { PrefixList { prefixes: [], names: Map() } }
+pub fn PrefixList.new() -> PrefixList {
+  claim result.prefixes.is_empty() and result.names.is_empty()
+
+  PrefixList { prefixes: [], names: Map() }
+}
 
 // It fails with Clash if the prefix already has another name, and then nothing changes.
 pub fn PrefixList.add(edit self, listing: Listing) fails Clash {
+  claim fails == (old self).clashes_with(listing)
+  claim if fails { identical(self, old self) } else { @is_extension(old self, listing) }
+
   if listing.name is some(name) {
     refuse_clash(@names, listing.prefix, name)
     @names[listing.prefix] = name

@@ -5,7 +5,7 @@ pub module
 part proofs/lines
 
 import addr
-import ./customers { Listing }
+import ./customers { Listing, Name, is_name_text }
 import ./prefixes { Address, Prefix, is_prefix_text }
 import ./traffic { ByteCount, Record }
 
@@ -38,19 +38,79 @@ pub fn parse_prefix(line: [u8]) -> Prefix? fails BadLine {
 
 // Reads a line such as "10.1.0.0/16 acme" or "10.0.0.0/8". Returns none if it's blank.
 pub fn parse_listing(line: [u8]) -> Listing? fails BadLine {
+  claim never panics
+  claim if has_a_later_entry(line) { fails }
+
+  // Only a blank line is skipped. Any other is read if all of it is a listing, and refused if not.
+  spec written = uncommented(line).trim()
+  claim (succeeds and result is none) == is_blank(line)
+  claim if succeeds and result is some(found) {
+    is_listing_text(written, found) and not hides_a_line(line)
+  }
+
+  claim every listing: Listing {
+    if is_listing_text(written, listing) and not hides_a_line(line) {
+      succeeds and result == listing
+    }
+  }
+
   text = try content_of(line)
+  proof if text.has('#') { listing_has_no_hash(text) }
   read_listing(text)
 }
 
 fn read_listing(text: [u8]) -> Listing fails BadLine {
+  claim if succeeds { is_listing_text(text, result) }
+  claim every listing: Listing {
+    if is_listing_text(text, listing) { succeeds and result == listing }
+  }
+
   prefix_end = text.find_in(separators) else text.size
-  prefix = Prefix.parse(text[..prefix_end]) else fail BadLine.bad_prefix
-
   word = after_gap(text[prefix_end..])
-  if word.is_empty() { return Listing { prefix } }
+  prove every end: Size, start: Size, listing: Listing {
+    if is_listing_at(text, end, start, listing) { end == prefix_end and word == text[start..] }
+  } by {
+    prefix_has_no_marks(text[..end])
+    gap_is_skipped(text[end..], start - end)
+  }
 
-  name = customers.parse_name(word) else fail BadLine.bad_name
+  prefix = Prefix.parse(text[..prefix_end]) else fail BadLine.bad_prefix
+  prove every other: Prefix {
+    if other.is_spelled(text[..prefix_end]) { other == prefix }
+  } by {
+    prefixes.one_prefix_per_text(text[..prefix_end], prefix, other)
+  }
+
+  name: Name? = if word.is_empty() {
+    none
+  } else {
+    customers.parse_name(word) else fail BadLine.bad_name
+  }
+
+  prove is_listing_at(text, prefix_end, text.size - word.size, Listing { prefix, name })
   Listing { prefix, name }
+}
+
+// Whether the text is the listing's prefix, a gap and its name, with nothing left over. If it has
+// no name, it needn't have a gap.
+pub spec fn is_listing_text(text: [u8], listing: Listing) -> Bool {
+  any name_start in 0..=text.size {
+    any prefix_end in 0..=name_start { is_listing_at(text, prefix_end, name_start, listing) }
+  }
+}
+
+pub spec fn is_listing_at(text: [u8], prefix_end: Int, name_start: Int, listing: Listing) -> Bool {
+  0 <= prefix_end <= name_start <= text.size
+    and is_prefix_text(text[..prefix_end])
+    and listing.prefix.is_spelled(text[..prefix_end])
+    and is_gap(text[prefix_end..name_start])
+    and if listing.name is some(name) {
+      prefix_end < name_start
+        and is_name_text(text[name_start..])
+        and name.bytes == text[name_start..]
+    } else {
+      name_start == text.size
+    }
 }
 
 // Reads a line such as "10.0.0.1 1500" or "10.0.0.1,1500". Returns none if it's blank.

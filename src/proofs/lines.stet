@@ -1,4 +1,5 @@
-// Why a line that's kept with its comment is always refused, and a record can be read only one way.
+// Why a line that's kept with its comment is always refused, and any other can be read only one
+// way.
 
 part of lines
 
@@ -14,8 +15,21 @@ proof fn record_has_no_hash(text: [u8]) {
   claim every record: Record { not is_record_text(text, record) }
 }
 
+proof fn prefix_has_no_marks(text: [u8]) {
+  claim if is_prefix_text(text) {
+    every c in text { c != '#' and not separators.has(c) and not line_ends.has(c) }
+  }
+}
+
+proof fn listing_has_no_hash(text: [u8]) {
+  require text.has('#')
+
+  claim every listing: Listing { not is_listing_text(text, listing) }
+}
+
 proof fn gap_is_skipped(text: [u8], size: Int) {
-  require 0 < size < text.size, is_gap(text[..size]), text[size].is_digit()
+  require 0 <= size <= text.size, is_gap(text[..size])
+  require size == text.size or not separators.has(text[size])
 
   spec rest = text.trim_start_chars(blanks)
   claim (rest.strip_prefix(",") else rest).trim_start_chars(blanks) == text[size..]

@@ -28,6 +28,16 @@ pub proof fn covering_is_containing(outer: Prefix, inner: Prefix) {
   }
 }
 
+internal proof fn one_prefix_per_text(text: [u8], a: Prefix, b: Prefix) {
+  require a.is_spelled(text), b.is_spelled(text)
+
+  claim a == b
+
+  covering_is_containing(a, b)
+  covering_is_containing(b, a)
+  compare(a, b)
+}
+
 // The facts of `longer_is_inside`, for any two prefixes.
 internal proof fn compare(a: Prefix, b: Prefix) {
   spec overlap = a.family == b.family and a.first <= b.last and b.first <= a.last
