@@ -168,6 +168,12 @@ pub spec fn Prefix.precedes(self, other: Prefix) -> Bool {
   if @family == other.family { @last < other.first } else { @family == :v4 }
 }
 
+// Whether this prefix starts before `other`, or starts with it and is shorter. IPv4 comes first.
+pub spec fn Prefix.sorts_before(self, other: Prefix) -> Bool {
+  if @family != other.family { return @family == :v4 }
+  @first < other.first or (@first == other.first and @length < other.length)
+}
+
 internal type Half = lower | upper
 
 // Returns the half of this prefix that one of its numbers is in.

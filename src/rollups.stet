@@ -10,7 +10,7 @@ part laws, proofs/rollups
 import ./customers { Name, PrefixList }
 import ./prefixes { Address, Prefix }
 import ./traffic { Record, Traffic, has_address, record_bytes_at, record_bytes_in }
-import ./trie { Trie, are_in_order, is_inside }
+import ./trie { Trie, are_in_order, are_sorted, is_inside }
 
 // A listed prefix, and its rollup in `bytes`.
 pub type Subtotal = trie.Subtotal
@@ -23,11 +23,15 @@ pub type Tally { traffic: Traffic, listed: Trie, names: Map<Prefix, Name> }
   claim every prefix: Prefix {
     if @listed.stored(prefix) is some(bytes) { bytes == record_bytes_in(@traffic.records, prefix) }
   }
+  // Only a listed prefix has a name.
+  claim every prefix, _ in @names { @listed.stored(prefix) is not none }
 
 // Every record that has been counted, for claims. The program only keeps each address's total.
 pub spec fn Tally.records(self) -> [Record] { @traffic.records }
 
 pub spec fn Tally.lists(self, prefix: Prefix) -> Bool { @listed.stored(prefix) is not none }
+
+pub spec fn Tally.named(self, prefix: Prefix) -> Name? { @names.get(prefix) }
 
 pub fn Tally.new() -> Tally {
   claim result.records().is_empty() and every prefix: Prefix { not result.lists(prefix) }
@@ -44,6 +48,7 @@ pub fn Tally.add_prefixes(edit self, added: [Prefix]) {
   }
 
   claim @records() == (old self).records()
+  claim every prefix: Prefix { @named(prefix) == (old self).named(prefix) }
 
   counted = count_traffic(@traffic, added)
   for prefix in added { @listed.set(prefix, counted.get(prefix)) }
@@ -52,9 +57,34 @@ pub fn Tally.add_prefixes(edit self, added: [Prefix]) {
 // Lists some prefixes as `add_prefixes` does, and gives them their names. It fails with Clash if
 // one already has another name, and then nothing changes.
 pub fn Tally.add_list(edit self, list: PrefixList) fails customers.Clash {
+  claim never panics except ["deep recursion"]
+
+  spec before = old self
+  claim fails
+    == any prefix, name in list.names { before.named(prefix) is some(earlier) and earlier != name }
+  claim if fails { identical(self, before) }
+  claim @records() == before.records()
+  claim every prefix: Prefix {
+    if succeeds {
+      @lists(prefix) == (before.lists(prefix) or list.prefixes.has(prefix))
+        and @named(prefix) == (before.named(prefix) else list.names.get(prefix))
+    }
+  }
+
   for prefix, name in list.names { customers.refuse_clash(@names, prefix, name) }
   @add_prefixes(list.prefixes)
-  for prefix, name in list.names { @names[prefix] = name }
+  for prefix, name in list.names {
+    invariant every other: Prefix {
+      @names.get(other)
+        == if list.names.has(other) and not _rest.has(other) {
+          list.names.get(other)
+        } else {
+          before.named(other)
+        }
+    }
+
+    @names[prefix] = name
+  }
 }
 
 // Returns a trie of just these prefixes, with the traffic's bytes in each.
@@ -94,6 +124,9 @@ pub fn Tally.withdraw(edit self, prefix: Prefix) fails NotListed {
   spec before = old self
   claim fails == not before.lists(prefix)
   claim every other: Prefix { @lists(other) == (before.lists(other) and other != prefix) }
+  claim every other: Prefix {
+    @named(other) == if other == prefix { none } else { before.named(other) }
+  }
 
   // A rollup depends only on the records, so none changes.
   claim @records() == before.records()
@@ -135,6 +168,7 @@ pub fn Tally.add_record(edit self, record: Record) fails traffic.TooManyBytes {
   }
 
   claim every prefix: Prefix { @lists(prefix) == (old self).lists(prefix) }
+  claim every prefix: Prefix { @named(prefix) == (old self).named(prefix) }
 
   @traffic.add(record)
   @listed.count(record.address, record.bytes)
@@ -175,16 +209,49 @@ pub fn Tally.longest_match(self, address: Address) -> Prefix? {
 }
 
 // Returns the listed prefixes in order of address, with the shorter first at the same address.
-pub fn Tally.prefixes(self) -> List<Prefix> { @listed.prefixes() }
+pub fn Tally.prefixes(self) -> List<Prefix> {
+  claim never panics except ["deep recursion"]
+  claim every prefix: Prefix { result.has(prefix) == @lists(prefix) }
+  claim are_sorted(result)
+
+  @listed.prefixes()
+}
 
 // Returns the name that this very prefix was given, if any.
-pub fn Tally.name_of(self, prefix: Prefix) -> Name? { @names.get(prefix) }
+pub fn Tally.name_of(self, prefix: Prefix) -> Name? {
+  claim result == @named(prefix)
+
+  @names.get(prefix)
+}
+
+// The longest named prefix that covers this one.
+pub spec fn Tally.nearest_named(self, prefix: Prefix) -> Prefix? {
+  claim if result is some(found) { @named(found) is not none and found.covers(prefix) }
+  claim every outer: Prefix {
+    if @named(outer) is not none and outer.covers(prefix) {
+      result is some(found) and outer.length <= found.length
+    }
+  }
+
+  @names.keys().filter(outer => outer.covers(prefix)).max_by(outer => outer.length)
+}
+
+pub spec fn Tally.customer(self, prefix: Prefix) -> Name? { @named(try @nearest_named(prefix)) }
 
 // Returns whose a prefix is, listed or not. That's the name of the longest named prefix that covers
 // it, or none if it's unassigned.
 pub fn Tally.customer_of(self, prefix: Prefix) -> Name? {
-  for outer in @listed.covering(prefix) {
-    if @names.get(outer) is some(name) { return name }
+  claim never panics except ["deep recursion"]
+  claim result == @customer(prefix)
+
+  around = @listed.covering(prefix)
+  for at, outer in around {
+    invariant every inner in around[..at] { @named(inner) is none }
+
+    if @names.get(outer) is some(name) {
+      proof if @nearest_named(prefix) is some(nearest) { prefixes.compare(outer, nearest) }
+      return name
+    }
   }
 
   none

@@ -91,6 +91,10 @@ pub fn Trie.find_smallest(self, address: Address) -> Prefix? {
 
 // Returns all the prefixes in order of address, with the shorter first at the same address.
 pub fn Trie.prefixes(self) -> List<Prefix> {
+  claim every prefix: Prefix { result.has(prefix) == (@stored(prefix) is not none) }
+  claim are_sorted(result)
+
+  proof join_sorted(@v4.prefixes(), @v6.prefixes())
   var found = List<Prefix>()
   @v4.push_prefixes(edit found)
   @v6.push_prefixes(edit found)
@@ -99,6 +103,12 @@ pub fn Trie.prefixes(self) -> List<Prefix> {
 
 // Returns the prefixes in the trie that cover this one, longest first.
 pub fn Trie.covering(self, prefix: Prefix) -> List<Prefix> {
+  claim every outer: Prefix {
+    result.has(outer) == (@stored(outer) is not none and outer.covers(prefix))
+  }
+
+  claim are_nested(result)
+
   var found = List<Prefix>()
   @v4.push_covering(prefix, edit found)
   @v6.push_covering(prefix, edit found)
@@ -134,6 +144,19 @@ pub inline fn is_inside(prefix: Prefix, parent: Prefix?) -> Bool {
 pub spec fn are_in_order(subtotals: [Subtotal]) -> Bool {
   every later in 0..subtotals.size {
     every earlier in 0..later { subtotals[earlier].prefix.precedes(subtotals[later].prefix) }
+  }
+}
+
+pub spec fn are_sorted(all: [Prefix]) -> Bool {
+  every later in 0..all.size {
+    every earlier in 0..later { all[earlier].sorts_before(all[later]) }
+  }
+}
+
+// Whether each prefix is inside the next ones.
+pub spec fn are_nested(all: [Prefix]) -> Bool {
+  every later in 0..all.size {
+    every earlier in 0..later { all[later].covers(all[earlier]) }
   }
 }
 
@@ -278,14 +301,56 @@ fn Branch.find_smallest(self, address: Address) -> Prefix? {
   if below is none and node.bytes is not none { node.prefix } else { below }
 }
 
+spec fn Branch.prefixes(self) -> [Prefix] {
+  claim every prefix in result { @stored(prefix) is not none }
+  claim every prefix: Prefix {
+    if @stored(prefix) is not none { result.has(prefix) }
+  }
+
+  claim are_sorted(result)
+
+  :node(node) = self else return []
+  own = if node.bytes is none { [] } else { [node.prefix] }
+  below = node.lower.prefixes() + node.upper.prefixes()
+  proof join_sorted(node.lower.prefixes(), node.upper.prefixes())
+  prove every inner in below { node.prefix.sorts_before(inner) } by {
+    prefixes.compare(node.prefix, inner)
+  }
+
+  proof join_sorted(own, below)
+  own + below
+}
+
 fn Branch.push_prefixes(self, edit found: List<Prefix>) {
+  claim found == old found + @prefixes()
+
   :node(node) = self else return
   if node.bytes is not none { found.push(node.prefix) }
   node.lower.push_prefixes(edit found)
   node.upper.push_prefixes(edit found)
 }
 
+spec fn Branch.covering(self, prefix: Prefix) -> [Prefix] {
+  claim every outer in result { @stored(outer) is not none and outer.covers(prefix) }
+  claim every outer: Prefix {
+    if @stored(outer) is not none and outer.covers(prefix) { result.has(outer) }
+  }
+
+  claim are_nested(result)
+
+  :node(node) = self else return []
+  if not node.prefix.covers(prefix) { return [] }
+  below = match node.prefix.half_of(prefix.first) {
+    :lower => node.lower.covering(prefix)
+    :upper => node.upper.covering(prefix)
+  }
+
+  if node.bytes is none { below } else { below + [node.prefix] }
+}
+
 fn Branch.push_covering(self, prefix: Prefix, edit found: List<Prefix>) {
+  claim found == old found + @covering(prefix)
+
   :node(node) = self else return
   if not node.prefix.covers(prefix) { return }
   match node.prefix.half_of(prefix.first) {
@@ -339,4 +404,13 @@ proof fn join_in_order(first: [Subtotal], second: [Subtotal]) {
   }
 
   claim are_in_order(first + second)
+}
+
+proof fn join_sorted(first: [Prefix], second: [Prefix]) {
+  require are_sorted(first), are_sorted(second)
+  require every a in first {
+    every b in second { a.sorts_before(b) }
+  }
+
+  claim are_sorted(first + second)
 }
