@@ -104,3 +104,23 @@ pub proof fn same_input_same_addresses(a: Tally, b: Tally, address: Address, lim
 
   rankings_agree(a.heaviest_unmatched(limit), b.heaviest_unmatched(limit), limit, address_outranks)
 }
+
+// An address's bytes are charged to the customer that its longest match belongs to.
+pub proof fn payer_has_longest_match(tally: Tally, address: Address) {
+  claim tally.payer(address)
+    == if tally.owner(address) is some(owner) { tally.customer(owner) } else { none }
+
+  if tally.longest_named(address) is some(named) and tally.owner(address) is some(owner) {
+    prove tally.lists(named) and named.covers(owner)
+    if tally.nearest_named(owner) is some(nearest) { prefixes.compare(named, nearest) }
+  }
+}
+
+// A prefix that has a name of its own belongs to that customer.
+pub proof fn own_name_comes_first(tally: Tally, prefix: Prefix) {
+  require tally.named(prefix) is not none
+
+  claim tally.lists(prefix) and tally.customer(prefix) == tally.named(prefix)
+
+  if tally.nearest_named(prefix) is some(nearest) { prefixes.compare(nearest, prefix) }
+}
