@@ -141,7 +141,55 @@ pub fn by_customer(tally: Tally) -> CustomerBill {
   CustomerBill { rows, unassigned, unmatched: blocks.unmatched }
 }
 
+// Each row of the bill by customer is the sum of that customer's blocks.
+pub proof fn both_bills_agree(tally: Tally) {
+  spec summary = by_customer(tally)
+  spec blocks = by_block(tally)
+  claim every row in summary.rows { row.bytes == subtotal(blocks.rows, row.customer) }
+  claim summary.unassigned == subtotal(blocks.rows, none) and summary.unmatched == blocks.unmatched
+}
+
+// The customers' rows depend only on the records and the names. So adding or withdrawing prefixes
+// that have no name changes no customer's bytes.
+pub proof fn unnamed_prefixes_change_no_charge(a: Tally, b: Tally) {
+  require is_permutation(a.records(), b.records())
+  require every prefix: Prefix { a.named(prefix) == b.named(prefix) }
+
+  claim by_customer(a).rows == by_customer(b).rows
+
+  prove every name: Name { a.bytes_charged_to(name) == b.bytes_charged_to(name) } by {
+    rollups.same_names_same_charge(a, b, name)
+  }
+
+  prove every name: Name { a.has_customer(name) == b.has_customer(name) }
+  prove every row in by_customer(a).rows { by_customer(b).rows.has(row) }
+  prove every row in by_customer(b).rows { by_customer(a).rows.has(row) }
+
+  same_members_sorted(by_customer(a).rows, by_customer(b).rows, (x, y) => x.customer < y.customer)
+}
+
+// The order of the records and the list doesn't matter, and nor does anything that was added and
+// withdrawn on the way.
+pub proof fn same_input_same_bills(a: Tally, b: Tally) {
+  require is_permutation(a.records(), b.records())
+  require every prefix: Prefix { a.lists(prefix) == b.lists(prefix) }
+  require every prefix: Prefix { a.named(prefix) == b.named(prefix) }
+
+  claim by_block(a) == by_block(b) and by_customer(a) == by_customer(b)
+
+  rows_carry_over(a, b, by_block(a).rows, by_block(b).rows)
+  rows_carry_over(b, a, by_block(b).rows, by_block(a).rows)
+  same_members_sorted(by_block(a).rows, by_block(b).rows, row_precedes)
+  rollups.same_owned_bytes(a, b, none)
+  unnamed_prefixes_change_no_charge(a, b)
+}
+
 pub fn BlockBill.csv(self) -> Text {
+  claim result.bytes
+    == "customer,prefix,bytes\n".bytes
+      + @rows.flat_map(row => row.line())
+      + "(unmatched),,{@unmatched}\n".bytes
+
   var text: Text = "customer,prefix,bytes\n"
   for row in @rows {
     text.add("{row.customer else "(unassigned)"},{row.prefix},{row.bytes}\n")
@@ -151,7 +199,20 @@ pub fn BlockBill.csv(self) -> Text {
   text
 }
 
+spec fn BlockRow.line(self) -> [u8] {
+  if @customer is some(name) {
+    "{name},{@prefix},{@bytes}\n".bytes
+  } else {
+    "(unassigned),{@prefix},{@bytes}\n".bytes
+  }
+}
+
 pub fn CustomerBill.csv(self) -> Text {
+  claim result.bytes
+    == "customer,bytes\n".bytes
+      + @rows.flat_map(row => "{row.customer},{row.bytes}\n".bytes)
+      + "(unassigned),{@unassigned}\n(unmatched),{@unmatched}\n".bytes
+
   var text: Text = "customer,bytes\n"
   for row in @rows { text.add("{row.customer},{row.bytes}\n") }
   text.add("(unassigned),{@unassigned}\n(unmatched),{@unmatched}\n")

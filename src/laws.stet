@@ -124,3 +124,28 @@ pub proof fn own_name_comes_first(tally: Tally, prefix: Prefix) {
 
   if tally.nearest_named(prefix) is some(nearest) { prefixes.compare(nearest, prefix) }
 }
+
+// Whose a prefix is depends only on the names.
+pub proof fn same_names_same_customer(a: Tally, b: Tally, prefix: Prefix) {
+  require every other: Prefix { a.named(other) == b.named(other) }
+
+  claim a.customer(prefix) == b.customer(prefix)
+
+  if a.nearest_named(prefix) is some(in_a) and b.nearest_named(prefix) is some(in_b) {
+    prefixes.compare(in_a, in_b)
+  }
+}
+
+// What a customer is charged depends only on the names and the records.
+pub proof fn same_names_same_charge(a: Tally, b: Tally, name: Name) {
+  require is_permutation(a.records(), b.records())
+  require every other: Prefix { a.named(other) == b.named(other) }
+
+  claim a.bytes_charged_to(name) == b.bytes_charged_to(name)
+
+  prove every address: Address { a.payer(address) == b.payer(address) } by {
+    if a.longest_named(address) is some(in_a) and b.longest_named(address) is some(in_b) {
+      prefixes.compare(in_a, in_b)
+    }
+  }
+}

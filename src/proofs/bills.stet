@@ -123,3 +123,19 @@ proof fn subtotal_fits(rows: [BlockRow], count: Int, customer: Name?) {
 
   claim 0 <= subtotal(rows[..count], customer) <= rows.sum(row => row.bytes)
 }
+
+proof fn rows_carry_over(a: Tally, b: Tally, ours: [BlockRow], theirs: [BlockRow]) {
+  require is_permutation(a.records(), b.records())
+  require every prefix: Prefix { a.lists(prefix) == b.lists(prefix) }
+  require every prefix: Prefix { a.named(prefix) == b.named(prefix) }
+  require are_block_rows(a, ours), are_block_rows(b, theirs)
+
+  claim every row in ours { theirs.has(row) }
+
+  prove every row in ours { theirs.has(row) } by {
+    rollups.same_names_same_customer(a, b, row.prefix)
+    rollups.same_owned_bytes(a, b, row.prefix)
+    prove has_row(theirs, row.prefix)
+    if theirs.first_where(other => other.prefix == row.prefix) is some(other) { prove other == row }
+  }
+}

@@ -135,7 +135,7 @@ proof fn address_moves_up(
   }
 }
 
-proof fn same_owned_bytes(a: Tally, b: Tally, owner: Prefix?) {
+internal proof fn same_owned_bytes(a: Tally, b: Tally, owner: Prefix?) {
   require is_permutation(a.records(), b.records())
   require every other: Prefix { a.lists(other) == b.lists(other) }
 
