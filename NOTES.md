@@ -33,7 +33,8 @@ None.
   `--withdraw`, so a clash is refused even if its prefix is then withdrawn.
 - A withdrawn prefix loses its name, and may be listed again with another or with none.
 - The library says whose any prefix is, listed or not, by the longest named prefix that covers it.
-- `--add PREFIX=` has a malformed name, though a comma with nothing after it gives no name in the list.
+- `--add PREFIX=` has a malformed name, though a comma with nothing after it gives no name in the
+  list.
 - `--bill` is refused with `--top` or `--depth` even if they're given their usual values.
 - A rollup may be asked for at a prefix that isn't listed. It has children too, but no direct bytes.
   In the tree, what its children leave is called "other".

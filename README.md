@@ -3,6 +3,7 @@
 A library, with a small command, that adds up flow records by IPv4 and IPv6 prefix. Each record's
 bytes go to the longest listed prefix that contains its address, as that prefix's *direct* bytes, or
 else to the *unmatched* bucket. A prefix's *rollup* is its direct bytes plus its children's rollups.
+It prints those as a tree, or bills each customer for the direct bytes of their prefixes.
 
 A record has one address, and whoever exports it chooses the source or the destination. To bill both
 directions, make a rollup for each.
@@ -19,20 +20,21 @@ gets IPv4 traffic.
          bytes   share  prefix
     10,000,000  100.0%  total
      6,000,000   60.0%  ├─ 198.51.100.0/24
-     4,000,000   40.0%  │  ├─ 198.51.100.0/26
+     4,000,000   40.0%  │  ├─ 198.51.100.0/26 acme
      1,000,000   10.0%  │  │  ├─ 198.51.100.16/28
      3,000,000   30.0%  │  │  └─ direct
-     1,200,000   12.0%  │  ├─ 198.51.100.64/26
+     1,200,000   12.0%  │  ├─ 198.51.100.64/26 birch
        300,000    3.0%  │  ├─ 1 more prefix
        500,000    5.0%  │  └─ direct
      3,400,000   34.0%  ├─ 2001:db8::/32
-     3,000,000   30.0%  │  ├─ 2001:db8:a::/48
+     3,000,000   30.0%  │  ├─ 2001:db8:a::/48 acme
        400,000    4.0%  │  └─ direct
        600,000    6.0%  └─ unmatched
        600,000    6.0%     └─ 203.0.113.9
 
-The first file has a prefix on each line. The second, or standard input, has an address and a byte
-count on each line, with spaces or a comma between them. In both, `#` starts a comment.
+The first file has a prefix on each line, and may have a customer's name after it. The second, or
+standard input, has an address and a byte count on each line. In both, spaces or a comma go between
+the two, and `#` starts a comment.
 
 Both must end in LF or CR LF, whether they come from a file, a pipe or standard input, unless they're
 empty or have only a byte order mark. Any other input is refused, whatever its last line holds, and no
@@ -43,49 +45,97 @@ option turns that off:
 **A file that's cut exactly between lines isn't noticed.**
 
 `--top` and `--depth` trim the tree, and `--under PREFIX` starts it at any prefix, listed or not.
-`--add PREFIX` and `--withdraw PREFIX` change the list for one run. It exits with 1 for a bad or
-unfinished line or a bad withdrawal, with 2 for a bad option or a file that can't be read, and with 3
-if output was lost. A closed pipe, as after `| head`, ends it with the usual 141.
+`--add PREFIX`, `--add PREFIX=NAME` and `--withdraw PREFIX` change the list for one run. It exits
+with 1 for a bad or unfinished line, a prefix with two names or a bad withdrawal, with 2 for a bad
+option or a file that can't be read, and with 3 if output was lost. A closed pipe, as after `|
+head`, ends it with the usual 141.
 
 Memory grows with the prefixes and the distinct addresses. A million prefixes and 100 million records
 from 10 million addresses took about 50 seconds and 840 MB.
 
+## Bills
+
+`--bill` prints CSV in place of the tree. A bill is never trimmed, so it can't go with `--under`,
+`--top` or `--depth`.
+
+    $ tmp/flow-rollup examples/prefixes.txt examples/flows.txt --bill customers
+    customer,bytes
+    acme,7000000
+    birch,1200000
+    cedar,300000
+    (unassigned),900000
+    (unmatched),600000
+
+    $ tmp/flow-rollup examples/prefixes.txt examples/flows.txt --bill blocks
+    customer,prefix,bytes
+    acme,198.51.100.0/26,3000000
+    acme,198.51.100.16/28,1000000
+    acme,2001:db8:a::/48,3000000
+    birch,198.51.100.64/26,1200000
+    cedar,198.51.100.128/26,300000
+    (unassigned),198.51.100.0/24,500000
+    (unassigned),2001:db8::/32,400000
+    (unmatched),,600000
+
+A name is an ASCII letter, then any ASCII letters, digits, `-`, `_` and `.`. Case matters. A prefix
+with no name belongs to the customer of its nearest listed ancestor that has one, or else is
+*unassigned*.
+
+Each customer and each listed prefix gets a row, even at 0. Customers are in ASCII order, so `Zed`
+comes before `acme`. A customer's prefixes go by address, IPv4 first, and the shorter first at the
+same address.
+
+With 40,000 prefixes, 8,000 customers and a million records, either bill took about 0.5 seconds, and
+the tree 0.6.
+
 ## The library
 
-A billing job lives in this project, since another project can't `stet add` the modules in src/. It
-charges for direct bytes, since nested prefixes' rollups overlap. As src/billing/main.stet, this
-prints `10.0.0.0/8 40` and `10.1.0.0/16 1500`.
+A billing job lives in this project, since another project can't `stet add` the modules in src/. As
+src/billing/main.stet, this prints `acme 40` and `birch 1500`, and then each one's block.
 
 ```stet
+import /src/bills
+import /src/customers { PrefixList }
 import /src/lines
 import /src/rollups { Tally }
 
 fn main() {
-  blocks = ["10.0.0.0/8", "10.1.0.0/16"].filter_map(line => lines.parse_prefix(line))
-  var tally = Tally.new()
-  tally.add_prefixes(blocks)
+  var list = PrefixList.new(), tally = Tally.new()
+  for line in ["10.0.0.0/8 acme", "10.1.0.0/16 birch"] {
+    if lines.parse_listing(line) is some(listing) { list.add(listing) }
+  }
+
+  tally.add_list(list)
   for line in ["10.1.2.3 1500", "10.9.9.9 40", "192.0.2.1 7"] {
     if lines.parse_record(line) is some(record) { tally.add_record(record) }
   }
 
-  // A list may have a block twice, and it must only be billed once.
-  for block in Set.of(blocks) {
-    if tally.direct(block) is some(bytes) { Console.print("{block} {bytes}") }
-  }
+  for row in bills.by_customer(tally).rows { Console.print("{row.customer} {row.bytes}") }
+  for row in bills.by_block(tally).rows { Console.print("{row.prefix} {row.bytes}") }
 }
 ```
 
-`parse_prefix` and `parse_record` accept a line without its end, so they can't tell that it was cut
-short. **A billing job that splits a file into lines itself has to check that the file ends in LF.**
+`list.add` and `add_list` fail with a `Clash` if a prefix already has another name. Each `add_list` or
+`add_prefixes` visits every address that's been seen, so pass the whole list at once. `parse_prefix`
+reads a line that has no name, and refuses one that has.
+
+`parse_listing`, `parse_prefix` and `parse_record` accept a line without its end, so they can't tell
+that it was cut short. **A billing job that splits a file into lines itself has to check that the file
+ends in LF.**
 
 | To | Call, from src/rollups.stet |
 |-|-|
-| Change the list, before or after the records | `add_prefixes(prefixes)`, `withdraw(prefix)` |
+| Change the list, before or after the records | `add_list(list)`, `add_prefixes(prefixes)`, `withdraw(prefix)` |
 | Count a record | `add_record(record)` |
 | Get a number of bytes | `total()`, `rollup(prefix)`, `direct(prefix)`, `unmatched()` |
 | Look under a block, or with `none` at the top level | `children(parent)`, `heaviest_children(parent, limit)` |
 | See what fell outside every prefix | `heaviest_unmatched(limit)` |
 | See where an address's bytes go | `longest_match(address)` |
+| See what's listed | `prefixes()` |
+| Ask whose a prefix is, or for its own name | `customer_of(prefix)`, `name_of(prefix)` |
+
+In src/bills.stet, `by_customer(tally)` and `by_block(tally)` return the bills, and a bill's `csv()`
+is what the command prints.
 
 ## What's proved
 
@@ -110,37 +160,52 @@ src/laws.stet):
 - A record is refused just when the total would pass 2^63 - 1, and then nothing changes. No other sum
   can overflow, and every call ends without a panic, unless memory or the stack runs out.
 
+**Names and bills** (src/customers.stet, src/rollups.stet and src/bills.stet):
+
+- A prefix keeps its name until it's withdrawn, and then loses it. A well-formed name is refused
+  just when the prefix has another, and then nothing changes.
+- A prefix belongs to the customer of the longest named prefix that covers it, if there is one.
+- The bill by block has one row for each listed prefix, with its customer and its direct bytes. The
+  bill by customer has one for each name that a prefix has. Both are in the order given above.
+- Every byte is on exactly one row of a bill. A customer is charged for just the records whose longest
+  named prefix is theirs, and both bills agree on that.
+- Adding or withdrawing a prefix that has no name changes no customer's bytes.
+- The same records, list and names give the same bills, whatever their order. No sum in a bill can
+  overflow.
+- A bill's CSV is its header and then each of its rows, once and in order, with the row's own values.
+
 **Reading the input** (src/prefixes.stet, src/lines.stet and src/main.stet):
 
 - A prefix's text is accepted just when it's well formed and has no bits set past its length. The
   prefix then contains just the addresses of its family that begin with the bits that were written.
   An IPv4-mapped address or prefix counts as IPv4.
 - A line is skipped only if it's blank or a comment. Any other is accepted just when all of it, up to
-  a comment, is one prefix, or one address and one byte count, and it's read as what it says.
+  a comment, is one prefix and at most one name, or one address and one byte count, and it's read as
+  what it says.
 - Text that goes on past a CR or an LF is refused if that could drop a prefix or a record, or make
   one from parts of two lines.
-- The command lists or counts each good line that it's handed, once. It prints no tree after a
-  refused line, total or withdrawal, or a failed read.
-- It prints no tree unless the list and the records each end in LF, are empty or have only a byte
+- The command lists or counts each good line that it's handed, once. It prints no tree or bill after
+  a refused line, name, total or withdrawal, or a failed read.
+- It prints neither unless the list and the records each end in LF, are empty or have only a byte
   order mark. That supposes that a file isn't changed while it's being read.
 
 These rest on the standard library's definition of how an address is spelled. Splitting a file into
-lines, handing each one on, and drawing the tree from just what was read are only tested.
+lines, handing each one on, and making the tree or the bill from just what was read are only tested.
 
 **The tree** (src/outline.stet):
 
 - The first line has the total, or the rollup of the prefix that was asked for, and the lines under
   any line add up to it.
 - The children and unmatched addresses that are picked to be named are the heaviest, each with its
-  own bytes.
+  own bytes. A listed prefix's label has its own name, if it was given one.
 - Each line becomes one row, in order, with its own bytes and label.
 
 That those picks end up under the right line is only tested. So are the other labels, such as "direct"
 and "unmatched", the rows' indentation, shares and columns, and how an address or a prefix is printed.
 
-**Also only tested:** the command's options, including `--add` and `--withdraw`, its messages and
-exit codes, which trouble it reports first, that it does print the tree for good input, and the billing
-job above. The library is also compared with a slow model.
+**Also only tested:** the command's options, including `--add`, `--withdraw` and `--bill`, its
+messages and exit codes, which trouble it reports first, that it does print the right tree or bill for
+good input, and the billing job above. The library is also compared with a slow model.
 
 **Checked as it runs:** that the command's count of lines doesn't overflow, and that recursion stays
 within the stack. A test runs the deepest nesting that there can be.

@@ -10,12 +10,14 @@ cp "$project"/src/proofs/*.stet src/proofs
 
 # Its list gets each block a second time, one as it was and one in another spelling.
 sed -n '/^```stet$/,/^```$/{/^```/!p;}' "$project/README.md" |
-  sed 's|"10.1.0.0/16"|&, &, "::ffff:10.0.0.0/104"|' > src/billing/main.stet
+  sed 's|"10.1.0.0/16 birch"|&, &, "::ffff:10.0.0.0/104"|' > src/billing/main.stet
 grep -q ::ffff: src/billing/main.stet
 
 stet build src/billing/main.stet --dev -o billing
 ./billing > out
 diff - out <<'END'
+acme 40
+birch 1500
 10.0.0.0/8 40
 10.1.0.0/16 1500
 END
