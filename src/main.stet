@@ -49,7 +49,7 @@ fn main() -> u8 {
   claim before bills.by_customer(billed) { last load returned loaded and identical(billed, loaded) }
   claim before bills.by_block(billed) { last load returned loaded and identical(billed, loaded) }
   claim before io.with_stdout(_) {
-    outline.draw returned _ or bills.CustomerBill.csv returned _ or bills.BlockBill.csv returned _
+    outline.draw returned _ or bills.by_customer returned _ or bills.by_block returned _
   }
 
   claim if result == 0 { io.with_stdout returned _ or load never called }
