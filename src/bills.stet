@@ -51,7 +51,6 @@ pub fn by_block(tally: Tally) -> BlockBill {
 
   rows.sort_with((a, b) => is_billed_before(a.customer, b.customer))
   prove rows.strictly_sorted(row_precedes)
-  prove are_block_rows(tally, rows)
   BlockBill { rows, unmatched: tally.unmatched() }
 }
 
@@ -162,8 +161,6 @@ pub proof fn unnamed_prefixes_change_no_charge(a: Tally, b: Tally) {
   }
 
   prove every name: Name { a.has_customer(name) == b.has_customer(name) }
-  prove every row in by_customer(a).rows { by_customer(b).rows.has(row) }
-  prove every row in by_customer(b).rows { by_customer(a).rows.has(row) }
 
   same_members_sorted(by_customer(a).rows, by_customer(b).rows, (x, y) => x.customer < y.customer)
 }
@@ -178,9 +175,10 @@ pub proof fn same_input_same_bills(a: Tally, b: Tally) {
   claim by_block(a) == by_block(b) and by_customer(a) == by_customer(b)
 
   rows_carry_over(a, b, by_block(a).rows, by_block(b).rows)
+
+  // Each has all of the other's rows, and both keep them in the same order.
   rows_carry_over(b, a, by_block(b).rows, by_block(a).rows)
   same_members_sorted(by_block(a).rows, by_block(b).rows, row_precedes)
-  rollups.same_owned_bytes(a, b, none)
   unnamed_prefixes_change_no_charge(a, b)
 }
 

@@ -135,7 +135,5 @@ proof fn rows_carry_over(a: Tally, b: Tally, ours: [BlockRow], theirs: [BlockRow
   prove every row in ours { theirs.has(row) } by {
     rollups.same_names_same_customer(a, b, row.prefix)
     rollups.same_owned_bytes(a, b, row.prefix)
-    prove has_row(theirs, row.prefix)
-    if theirs.first_where(other => other.prefix == row.prefix) is some(other) { prove other == row }
   }
 }

@@ -35,7 +35,6 @@ internal proof fn one_prefix_per_text(text: [u8], a: Prefix, b: Prefix) {
 
   covering_is_containing(a, b)
   covering_is_containing(b, a)
-  compare(a, b)
 }
 
 // The facts of `longer_is_inside`, for any two prefixes.
