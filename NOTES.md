@@ -1,7 +1,12 @@
 # Notes
 
 ## Open questions
-None.
+1. With `--header`, what if the records begin with a record, as an export does that was already
+   stripped? Passing it over would lose its bytes, and those of each later line like it, against
+   rules 3 and 7. So it's counted, or refused if it's bad, as without the option. Should a good one be
+   refused too, as a sign that the export lost its start?
+2. Does each day's export begin with a byte order mark? Only the one at the start of the input is
+   dropped. So in joined exports, a later header with a mark isn't the same, and is a bad line.
 
 ## Rules that must always hold
 1. No byte is billed twice or to the wrong block. A record's bytes go to the longest listed prefix
@@ -21,6 +26,9 @@ None.
    longest named prefix is theirs, and both bills agree on that.
 10. Adding or withdrawing a prefix that has no name changes no customer's bytes.
 11. A prefix has at most one name. A second one is refused, and never replaces the first.
+12. With `--header`, an export gives the same tree and bills as it does without the option once its
+    lines of column names have been taken out. No record is ever passed over as a header.
+13. Without `--header`, a line of column names is a bad line.
 
 ## Other rules
 - A prefix with bits set past its length, such as 10.1.0.0/8, is refused and not rounded. A bare
@@ -45,6 +53,11 @@ None.
   would otherwise be skipped. That happens if a line in a file ends in a bare CR, or if a caller of
   the library doesn't split its lines.
 - Only blanks, tabs and one comma may come between an address and its count, or a prefix and its name.
-- The command stops at the first bad line, such as a CSV header or a clash, names it, and prints no
-  tree or bill. It reads the list, then each `--add` in order, and then the records. It reports a bad
-  line before a later one that has no end.
+- With `--header`, a first line that's a record means that there's no header, so column names on any
+  later line are bad.
+- A first line with a CR in the middle is bad, and isn't a header, since records could follow the CR.
+- A later header has to match byte for byte, with its blanks and any comment, apart from its line end.
+  A header needs a line end like any other line.
+- The command stops at the first bad line, such as a clash, names it, and prints no tree or bill. It
+  reads the list, then each `--add` in order, and then the records. It reports a bad line before a
+  later one that has no end.
