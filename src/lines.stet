@@ -208,7 +208,7 @@ pub spec fn is_blank(line: [u8]) -> Bool {
 }
 
 // Returns a line without its comment and the space around it, or none if nothing is left.
-fn content_of(line: [u8]) -> [u8]? {
+internal fn content_of(line: [u8]) -> [u8]? {
   claim (result is none) == is_blank(line)
   claim if result is some(text) {
     if hides_a_line(line) { text.has('#') } else { text == uncommented(line).trim() }

@@ -9,6 +9,7 @@ import io
 import system
 import ./bills
 import ./customers { Clash, Listing, PrefixList }
+import ./headers { Header }
 import ./lines
 import ./outline { Trim }
 import ./prefixes { Prefix }
@@ -19,6 +20,7 @@ import ./traffic
 data Options {
   list: cli.File,            // a prefix on each line, and its customer's name if it has one
   records: cli.FileOrDash?,  // an address and a byte count on each line (default: standard input)
+  header: Bool,              // the records begin with column names: skip that line and its repeats
   under: Prefix?,            // show only the tree under this prefix, listed or not
   top: Size?,                // how many children to name under each line (default: 5)
   depth: Size?,              // how many levels to show (default: 3)
@@ -101,7 +103,10 @@ fn load(options: Options) -> Tally {
   for listing in options.add { list.add(listing) }
 
   var tally = Tally.new()
-  read_lines(io.reader_or_stdin(options.records?.path()), line => count_line(edit tally, line))
+  var header: Header = if options.header { :awaited } else { :absent }
+  read_lines(io.reader_or_stdin(options.records?.path()), line => {
+    if not header.passes_over(line) { count_line(edit tally, line) }
+  })
 
   // With the records in first, each address walks the trie once, however many records it has.
   tally.add_list(list)

@@ -517,3 +517,143 @@ test "input that's refused gives no bill, not even its header" with scenarios {
       == refused(1, "can't withdraw ::/0, which isn't listed")
   })
 }
+
+fn with_customers(scene: fn()) {
+  with_files(() => {
+    write_file("list", "10.0.0.0/8 acme\n10.1.0.0/16 birch\n2001:db8::/32\n")
+    scene()
+  })
+}
+
+fn bad_address(name: Str, line_number: Int) -> CommandResult {
+  refused(1, "{name}:{line_number}: expected an IPv4 or IPv6 address")
+}
+
+test "column names are passed over with --header, and refused without it" with scenarios {
+  with_customers(() => {
+    write_file("day", "src_addr,bytes\n10.1.2.3,1500\n10.9.9.9,40\n2001:db8::1,300\n192.0.2.1,7\n")
+    expect run_command("list day --header --bill customers")
+      == printed("customer,bytes\nacme,40\nbirch,1500\n(unassigned),300\n(unmatched),7")
+    expect run_command("list day") == bad_address("day", 1)
+  })
+}
+
+test "the header may follow comments and blank lines" with scenarios {
+  tree = """
+    bytes   share  prefix
+    1,000  100.0%  total
+    1,000  100.0%  ├─ 10.0.0.0/8 acme
+      600   60.0%  │  ├─ 10.1.0.0/16 birch
+      400   40.0%  │  └─ direct
+        0    0.0%  ├─ 2001:db8::/32
+        0    0.0%  └─ unmatched
+    """
+  input = "# exported 2027-01-06\n\naddress bytes\n10.1.2.3 600\n10.9.9.9 400\n"
+  with_customers(() => {
+    expect run_command("--header list", input: input) == printed(tree)
+  })
+}
+
+test "the header may come again, with either line end and no byte order mark" with scenarios {
+  bill = """
+    customer,prefix,bytes
+    acme,10.0.0.0/8,5
+    birch,10.1.0.0/16,200
+    (unassigned),2001:db8::/32,0
+    (unmatched),,0
+    """
+  names = `"Src IPv4 Addr","In Bytes"`
+  input = "{mark}{names}\r\n10.1.2.3,100\r\n{names}\n{names}\r\n10.1.2.3,100\r\n10.2.0.1,5\r\n"
+  with_customers(() => {
+    expect run_command("list --header --bill blocks", input: input) == printed(bill)
+  })
+}
+
+test "other column names are a bad line, whose number counts the headers" with scenarios {
+  other = each(
+    "dst_addr,bytes",
+    "SRC_ADDR,BYTES",
+    "src_addr,byte",
+    "src_addr,bytes,packets",
+    " src_addr,bytes",
+    "src_addr,bytes ",
+    "src_addr,bytes # day 3",
+    "src_addr,bytes\r\r",
+    "{mark}src_addr,bytes",
+  )
+  month = "src_addr,bytes\n10.1.2.3,1500\nsrc_addr,bytes\n10.9.9.9,40\n{other}\n10.1.2.3,9\n"
+  with_customers(() => {
+    write_file("month", month)
+    expect run_command("list month --header --bill customers") == bad_address("month", 5)
+  })
+}
+
+test "records that are empty or have only a header come to 0" with scenarios {
+  with_customers(() => {
+    write_file("day", each("src_addr,bytes\n", "a,b\na,b\n", "", mark, "# nothing\n\n"))
+    expect run_command("list day --header --bill customers")
+      == printed("customer,bytes\nacme,0\nbirch,0\n(unassigned),0\n(unmatched),0")
+  })
+}
+
+test "--header doesn't reorder the columns, apply to the list or take a value" with scenarios {
+  with_customers(() => {
+    write_file("swapped", "bytes,src_addr\n1500,10.1.2.3\n")
+    expect run_command("list swapped --header") == bad_address("swapped", 2)
+
+    write_file("headed", "prefix,customer\n10.0.0.0/8,acme\n")
+    expect run_command("headed --header", input: "src_addr,bytes\n10.1.2.3,1500\n")
+      == refused(1, "headed:1: {lines.BadLine.bad_prefix.message}")
+
+    expect run_command("list day --header={each("1", "true", "false")}").exit_code == 2
+    expect run_command("--help").stdout.contains("--header ")
+  })
+}
+
+test "a header with no line end was cut short" with scenarios {
+  last = each("a,b", "a,b\r", "a,")
+  with_files(() => {
+    expect run_command("list --header", input: last) == cut_short("standard input", 1)
+    expect run_command("list --header", input: "a,b\n::1,5\n{last}")
+      == cut_short("standard input", 3)
+  })
+}
+
+table Columns | line: Str {
+  plain       | "src_addr,bytes"
+  quoted      | `"Src IPv4 Addr","In Bytes"`
+  padded      | " source address\t# of bytes "
+  dotted      | "ip.src,frame.len"
+  numbered    | "0,1"
+  accented    | "adresse d'émission;octets"
+}
+
+data Day { is_crlf: Bool, entries: Entries }
+data Month { is_marked: Bool, has_preamble: Bool, columns: Columns, days: Days }
+type Days = List<Day> where it.size <= 4
+
+// The days' exports, joined, with or without their lines of column names.
+fn Month.text(self, has_names: Bool) -> Text {
+  var text: Text = if @is_marked { mark } else { "" }
+  for day in @days {
+    end = if day.is_crlf { "\r\n" } else { "\n" }
+    if @has_preamble { text.add("# exported{end}{end}") }
+    if has_names { text.add("{@columns.line}{end}") }
+    for entry in day.entries { text.add("{entry.line()}{end}") }
+  }
+
+  text
+}
+
+test "an export gives what it does once its column names are taken out" (month: Month)
+    with scenarios {
+  with_files(() => {
+    write_file("month", month.text(true))
+    for report in ["", " --bill customers", " --bill blocks"] {
+      stripped = run_command("named{report}", input: month.text(false))
+      expect stripped.exit_code == 0
+      expect run_command("named month --header{report}") == stripped
+      expect run_command("named --header{report}", input: month.text(true)) == stripped
+    }
+  })
+}
