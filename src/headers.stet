@@ -5,7 +5,7 @@ import ./lines
 pub type Header =
   | awaited          // It's the next line that isn't blank or a comment.
   | found(List<u8>)  // It's this line, which is kept without its line end.
-  | absent
+  | absent           // None was asked for, or the input began with a record.
 
 // Takes each line in turn, without its LF, and says whether it's the header or a repeat of it.
 pub fn Header.passes_over(edit self, line: [u8]) -> Bool {
@@ -14,8 +14,9 @@ pub fn Header.passes_over(edit self, line: [u8]) -> Bool {
     :found(names) => without_cr(line) == names
     :awaited => {
       if lines.content_of(line) is none { return false }
-      self = :found(copy without_cr(line))
-      true
+      names = without_cr(line)
+      self = if lines.could_be_names(names) { :found(copy names) } else { :absent }
+      self is :found(_)
     }
   }
 }

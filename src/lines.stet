@@ -156,6 +156,16 @@ fn read_record(text: [u8]) -> Record fails BadLine {
   Record { address, bytes: ByteCount(bytes) }
 }
 
+// Whether a line that isn't blank could be column names. A record can't, even a bad one, and nor
+// can several lines that end in a bare CR, since passing over those would lose their bytes.
+internal fn could_be_names(line: [u8]) -> Bool {
+  text = line.cut('#').0.trim()
+  first = text[..text.find_in(separators) else text.size]
+  has_count = after_gap(text[first.size..]).parse_digits(10) is not none
+  has_bad_address = has_count and (first.has('.') or first.has(':'))
+  Address.parse(first) is none and not has_bad_address and line.trim().find_in(line_ends) is none
+}
+
 // Skips blanks and tabs, with at most one comma among them.
 inline fn after_gap(text: [u8]) -> [u8] {
   rest = text.trim_start_chars(blanks)

@@ -624,6 +624,7 @@ table Columns | line: Str {
   quoted      | `"Src IPv4 Addr","In Bytes"`
   padded      | " source address\t# of bytes "
   dotted      | "ip.src,frame.len"
+  dated       | "source,2027"
   numbered    | "0,1"
   accented    | "adresse d'émission;octets"
 }
@@ -655,5 +656,46 @@ test "an export gives what it does once its column names are taken out" (month: 
       expect run_command("named month --header{report}") == stripped
       expect run_command("named --header{report}", input: month.text(true)) == stripped
     }
+  })
+}
+
+test "--header changes nothing for records that have none" (export: Export) with scenarios {
+  input = export.text(:standard_input)
+  with_files(() => {
+    expect run_command("list --header", input: input) == run_command("list", input: input)
+  })
+}
+
+test "a first record isn't taken for the header, and nor are its repeats" with scenarios {
+  with_customers(() => {
+    write_file("day", "10.1.2.3,1500\n10.9.9.9,40\n10.1.2.3,1500\n")
+    expect run_command("list day --header --bill customers")
+      == printed("customer,bytes\nacme,40\nbirch,3000\n(unassigned),0\n(unmatched),0")
+
+    write_file("day", "10.1.2.3,1500\nsrc_addr,bytes\n10.9.9.9,40\n")
+    expect run_command("list day --header") == bad_address("day", 2)
+  })
+}
+
+test "a bad record, or lines that end in a bare CR, aren't taken for the header" with scenarios {
+  first = each(
+    "10.1.2.3",
+    "10.1.2.3,15x0",
+    " ::1 5 6 # two counts",
+    "10.1.2.3,9223372036854775808",
+    "10.1.2.3,15src_addr,bytes",
+    "10.1.2.300,1500",
+    ".2.3 1500",
+    "2001:db8:::1, 1500 # typo",
+    "{mark}{mark}10.1.2.3,1500",
+    "src_addr,bytes\r10.1.2.3,1500\r",
+    "src_addr,bytes # day 1\r10.1.2.3,1500",
+    "# exported\r10.1.2.3,1500",
+  )
+  input = "{first}\n10.9.9.9,40\n"
+  with_files(() => {
+    run = run_command("list --header", input: input)
+    expect run.exit_code == 1 and run.stderr.starts_with("flow-rollup: standard input:1: ")
+    expect run == run_command("list", input: input)
   })
 }
