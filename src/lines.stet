@@ -156,14 +156,26 @@ fn read_record(text: [u8]) -> Record fails BadLine {
   Record { address, bytes: ByteCount(bytes) }
 }
 
-// Whether a line that isn't blank could be column names. A record can't, even a bad one, and nor
-// can several lines that end in a bare CR, since passing over those would lose their bytes.
+// Whether a line could be column names. A record can't, even a bad one, and nor can several lines
+// that end in a bare CR, since passing over those would lose their bytes.
 internal fn could_be_names(line: [u8]) -> Bool {
+  claim if result {
+    every record: Record { not is_record_text(uncommented(line).trim(), record) }
+  }
+
   text = line.cut('#').0.trim()
+  if text.is_empty() or line.trim().find_in(line_ends) is not none { return false }
+
   first = text[..text.find_in(separators) else text.size]
+  prove every end: Size, start: Size, record: Record {
+    if splits_into(text, end, start, record) { end == first.size }
+  } by {
+    address_has_no_marks(text[..end])
+  }
+
   has_count = after_gap(text[first.size..]).parse_digits(10) is not none
   has_bad_address = has_count and (first.has('.') or first.has(':'))
-  Address.parse(first) is none and not has_bad_address and line.trim().find_in(line_ends) is none
+  Address.parse(first) is none and not has_bad_address
 }
 
 // Skips blanks and tabs, with at most one comma among them.

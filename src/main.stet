@@ -105,7 +105,7 @@ fn load(options: Options) -> Tally {
   var tally = Tally.new()
   var header: Header = if options.header { :awaited } else { :absent }
   read_lines(io.reader_or_stdin(options.records?.path()), line => {
-    if not header.passes_over(line) { count_line(edit tally, line) }
+    count_unless_header(edit tally, edit header, line)
   })
 
   // With the records in first, each address walks the trie once, however many records it has.
@@ -130,6 +130,22 @@ fn list_line(edit list: PrefixList, line: [u8]) {
   }
 
   if lines.parse_listing(line) is some(listing) { list.add(listing) }
+}
+
+fn count_unless_header(edit tally: Tally, edit header: Header, line: [u8]) {
+  // Whatever the header is, a good record is counted once, and nothing else is.
+  claim if lines.parse_record(line) returns some(record) {
+    fails == ((old tally).total() + record.bytes > Int.max_value())
+      and if succeeds { tally.records() == (old tally).records() + [record] }
+  } else {
+    identical(tally, old tally)
+  }
+
+  // A line that's no record is refused just when it's neither blank nor the header.
+  claim if lines.parse_record(line) fails { succeeds == header.matches(line) }
+  claim if old header is not :awaited { header == old header }
+
+  if not header.passes_over(line) { count_line(edit tally, line) }
 }
 
 fn count_line(edit tally: Tally, line: [u8]) {
