@@ -27,7 +27,7 @@
 10. Adding or withdrawing a prefix that has no name changes no customer's bytes.
 11. A prefix has at most one name. A second one is refused, and never replaces the first.
 12. With `--header`, an export gives the same tree and bills as it does without the option once its
-    lines of column names have been taken out. No record is ever passed over as a header.
+    lines of column names have been taken out. No good record is ever passed over as a header.
 13. Without `--header`, a line of column names is a bad line.
 
 ## Other rules

@@ -53,6 +53,23 @@ head`, ends it with the usual 141.
 Memory grows with the prefixes and the distinct addresses. A million prefixes and 100 million records
 from 10 million addresses took about 50 seconds and 840 MB.
 
+## Column names
+
+If the records begin with a line of column names, such as `"Src IPv4 Addr","In Bytes"`, pass
+`--header`. The first line that isn't blank or a comment is then passed over, and so is each later line
+that's exactly the same, whether it ends in LF or CR LF. So a month's exports can be joined:
+
+    $ cat 2027-01-*.csv | tmp/flow-rollup examples/prefixes.txt --header --bill customers
+
+Other column names on a later line are a bad line, and line numbers count the headers. A byte order
+mark at the start of the input isn't part of the header. The names aren't used, so a record is still
+an address and then a byte count. The option doesn't apply to the list of prefixes.
+
+**A record isn't taken for the header.** If the first line begins with an address, it's counted or
+refused as it would be without the option. One that looks like a mistyped address and a count is
+refused: that's a word with a `.` or a `:` in it and then only a number, as in `10.1.2.300,1500`. A
+first record that's damaged beyond that can't be told from column names.
+
 ## Bills
 
 `--bill` prints CSV in place of the tree. A bill is never trimmed, so it can't go with `--under`,
@@ -174,14 +191,16 @@ src/laws.stet):
   overflow.
 - A bill's CSV is its header and then each of its rows, once and in order, with the row's own values.
 
-**Reading the input** (src/prefixes.stet, src/lines.stet and src/main.stet):
+**Reading the input** (src/prefixes.stet, src/lines.stet, src/headers.stet and src/main.stet):
 
 - A prefix's text is accepted just when it's well formed and has no bits set past its length. The
   prefix then contains just the addresses of its family that begin with the bits that were written.
   An IPv4-mapped address or prefix counts as IPv4.
-- A line is skipped only if it's blank or a comment. Any other is accepted just when all of it, up to
-  a comment, is one prefix and at most one name, or one address and one byte count, and it's read as
-  what it says.
+- Apart from a header, a line is skipped only if it's blank or a comment. Any other is accepted just
+  when all of it, up to a comment, is one prefix and at most one name, or one address and one byte
+  count, and it's read as what it says.
+- Only the first line of the records that isn't blank or a comment can become the header, and then
+  just it and its repeats are passed over. A good record never is, even behind a bare CR.
 - Text that goes on past a CR or an LF is refused if that could drop a prefix or a record, or make
   one from parts of two lines.
 - The command lists or counts each good line that it's handed, once. It prints no tree or bill after
@@ -191,6 +210,7 @@ src/laws.stet):
 
 These rest on the standard library's definition of how an address is spelled. Splitting a file into
 lines, handing each one on, and making the tree or the bill from just what was read are only tested.
+So are telling column names from a bad record, and ignoring a header's line end.
 
 **The tree** (src/outline.stet):
 
@@ -203,9 +223,9 @@ lines, handing each one on, and making the tree or the bill from just what was r
 That those picks end up under the right line is only tested. So are the other labels, such as "direct"
 and "unmatched", the rows' indentation, shares and columns, and how an address or a prefix is printed.
 
-**Also only tested:** the command's options, including `--add`, `--withdraw` and `--bill`, its
-messages and exit codes, which trouble it reports first, that it does print the right tree or bill for
-good input, and the billing job above. The library is also compared with a slow model.
+**Also only tested:** the command's options, including `--add`, `--withdraw`, `--bill` and `--header`,
+its messages and exit codes, which trouble it reports first, that it does print the right tree or bill
+for good input, and the billing job above. The library is also compared with a slow model.
 
 **Checked as it runs:** that the command's count of lines doesn't overflow, and that recursion stays
 within the stack. A test runs the deepest nesting that there can be.
