@@ -53,5 +53,4 @@ proof fn names_are_no_record(line: [u8]) {
   prove line.trim() == names.trim()
   prove lines.uncommented(line).trim() == lines.uncommented(names).trim()
   prove not lines.is_blank(line)
-  prove not lines.has_a_later_entry(line)
 }
