@@ -42,7 +42,9 @@ option turns that off:
 
     flow-rollup: flows.txt:2: the last line has no line end, so the input may be cut short
 
-**A file that's cut exactly between lines isn't noticed.**
+**A file that's cut exactly between lines isn't noticed. Nor is every cut in files that were joined,**
+since the cut line runs into the next file's first line, and the two may read as a record. So check
+that each file ends in LF before you join them.
 
 `--top` and `--depth` trim the tree, and `--under PREFIX` starts it at any prefix, listed or not.
 `--add PREFIX`, `--add PREFIX=NAME` and `--withdraw PREFIX` change the list for one run. It exits
@@ -65,10 +67,11 @@ Other column names on a later line are a bad line, and line numbers count the he
 mark at the start of the input isn't part of the header. The names aren't used, so a record is still
 an address and then a byte count. The option doesn't apply to the list of prefixes.
 
-**A record isn't taken for the header.** If the first line begins with an address, it's counted or
-refused as it would be without the option. One that looks like a mistyped address and a count is
-refused: that's a word with a `.` or a `:` in it and then only a number, as in `10.1.2.300,1500`. A
-first record that's damaged beyond that can't be told from column names.
+**A good record isn't taken for the header.** If the first line's first word, up to a blank or a
+comma, is an address, the line is counted or refused as it would be without the option. One that looks
+like a mistyped address and a count is refused: that's a word with a `.` or a `:` in it and then only
+a number, as in `10.1.2.300,1500`. Any other damaged first record, such as `10.0.0.1;1500`, is taken
+for column names, and passed over along with its repeats.
 
 ## Bills
 
@@ -156,6 +159,10 @@ is what the command prints.
 
 ## What's proved
 
+Two things that these rules rest on aren't proved here. How an address is spelled in the input is the
+standard library's definition. How an address or a prefix is printed, in the tree or in a bill, is only
+tested.
+
 **The library's answers,** for every list of prefixes and of records (src/rollups.stet and
 src/laws.stet):
 
@@ -170,8 +177,8 @@ src/laws.stet):
 - The heaviest children come in order of weight and then of address, each once, and none that's left
   out ranks higher.
 - The heaviest unmatched addresses are ranked in the same way. Each has been seen, has no match,
-  appears once and has the total of its own records. If there are fewer than the limit, they add up
-  to the unmatched bucket.
+  appears once and has the total of its own records. If there are fewer than were asked for, they add
+  up to the unmatched bucket.
 - The same records and list give the same answer to every question in the table above, down to the
   order of ties, whatever their order and whatever was added or withdrawn on the way.
 - A record is refused just when the total would pass 2^63 - 1, and then nothing changes. No other sum
@@ -199,29 +206,30 @@ src/laws.stet):
 - Apart from a header, a line is skipped only if it's blank or a comment. Any other is accepted just
   when all of it, up to a comment, is one prefix and at most one name, or one address and one byte
   count, and it's read as what it says.
-- Only the first line of the records that isn't blank or a comment can become the header, and then
-  just it and its repeats are passed over. A good record never is, even behind a bare CR.
-- Text that goes on past a CR or an LF is refused if that could drop a prefix or a record, or make
-  one from parts of two lines.
+- A good record is never passed over as a header. Once there's a header, it never changes, and just
+  it and its repeats are passed over. That it can only be the first line that isn't blank or a comment
+  is only tested.
+- Lines that arrive as one, as when they end in a bare CR, are refused if reading them as one could
+  drop a prefix or a record, or make one from parts of two.
 - The command lists or counts each good line that it's handed, once. It prints no tree or bill after
   a refused line, name, total or withdrawal, or a failed read.
 - It prints neither unless the list and the records each end in LF, are empty or have only a byte
-  order mark. That supposes that a file isn't changed while it's being read.
+  order mark. That supposes that a file isn't changed while it's being read. Files that were joined
+  count as one, so only the end of the last is checked.
 
-These rest on the standard library's definition of how an address is spelled. Splitting a file into
-lines, handing each one on, and making the tree or the bill from just what was read are only tested.
-So are telling column names from a bad record, and ignoring a header's line end.
+Splitting a file into lines, handing each one on, and making the tree or the bill from just what was
+read are only tested. So are telling column names from a bad record, and ignoring a header's line end.
 
 **The tree** (src/outline.stet):
 
 - The first line has the total, or the rollup of the prefix that was asked for, and the lines under
   any line add up to it.
-- The children and unmatched addresses that are picked to be named are the heaviest, each with its
-  own bytes. A listed prefix's label has its own name, if it was given one.
-- Each line becomes one row, in order, with its own bytes and label.
+- Trimming keeps the heaviest children and unmatched addresses, each with its own bytes. A listed
+  prefix's label has its own name, if it was given one.
+- Each line of the tree becomes one row of the table, in order, with its own bytes and label.
 
-That those picks end up under the right line is only tested. So are the other labels, such as "direct"
-and "unmatched", the rows' indentation, shares and columns, and how an address or a prefix is printed.
+That each child or address is shown under the right line is only tested. So are the other labels, such
+as "direct" and "unmatched", and the rows' indentation, shares and columns.
 
 **Also only tested:** the command's options, including `--add`, `--withdraw`, `--bill` and `--header`,
 its messages and exit codes, which trouble it reports first, that it does print the right tree or bill
