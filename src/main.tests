@@ -699,3 +699,19 @@ test "a bad record, or lines that end in a bare CR, aren't taken for the header"
     expect run == run_command("list", input: input)
   })
 }
+
+test "a # in a name or a count is refused, and doesn't cut it short" with scenarios {
+  with_customers(() => {
+    write_file("shops", "10.0.0.0/8 shop#1\n10.1.0.0/16 shop#2\n")
+    expect run_command("shops day --bill customers")
+      == refused(1, "shops:1: expected one customer name after the prefix")
+    write_file("shops", "# customers\n10.0.0.0/8 acme\t#1\n10.1.0.0/16 shop#2\n")
+    expect run_command("shops day --bill customers")
+      == refused(1, "shops:3: expected one customer name after the prefix")
+
+    first_day = "# exported 2027-01-05\nsrc_addr,bytes\n10.1.2.3,700 #first\n10.0.0.1,15"
+    write_file("joined", "{first_day}# exported 2027-01-06\nsrc_addr,bytes\n10.1.2.3,9\n")
+    expect run_command("list joined --bill customers --header")
+      == refused(1, "joined:4: {lines.BadLine.bad_count.message}")
+  })
+}
