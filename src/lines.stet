@@ -205,7 +205,13 @@ pub spec fn is_gap(text: [u8]) -> Bool {
   }
 }
 
-pub spec fn uncommented(line: [u8]) -> [u8] { line[..line.find('#') else line.size] }
+pub spec fn uncommented(line: [u8]) -> [u8] {
+  // A comment never cuts a word short.
+  claim result.is_prefix_of(line)
+  claim if result.size < line.size and result.last() is some(last) { last.is_space() }
+
+  line[..line.find('#') else line.size]
+}
 
 // Whether the comment has a CR or an LF with more than space after it.
 pub spec fn hides_a_line(line: [u8]) -> Bool {

@@ -102,3 +102,24 @@ test "a name isn't taken from the next line, and can't hide one" {
 test "parse_prefix refuses a name, and doesn't drop it" {
   expect parse_prefix(each("10.1.0.0/16 acme", "10.1.0.0/16,")) fails :bad_prefix
 }
+
+// What each of the parsers makes of a line, leaving out those that refuse it.
+fn readings(line: [u8]) -> List<Text> {
+  var found = List<Text>()
+  if (parse_prefix(line) catch _ { none }) is some(read) { found.push("prefix {read}") }
+  if (parse_listing(line) catch _ { none }) is some(read) { found.push("listing {read}") }
+  if (parse_record(line) catch _ { none }) is some(read) { found.push("record {read}") }
+  found
+}
+
+test "no byte in a word makes the rest of it count for nothing" {
+  line = each("10.0.0.0/16 shop", "::/64,a", "10.0.0.1,1500", "2001:db8::1\t15")
+  for size in 1..=line.size {
+    if line.bytes[size - 1].is_space() { continue }
+    for byte in 0..=255 {
+      front = concat([line.bytes[..size], [u8(byte)]])
+      with_one = readings(concat([front, "1"]))
+      expect readings(concat([front, "2"])).all(reading => not with_one.has(reading))
+    }
+  }
+}
