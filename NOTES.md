@@ -29,6 +29,7 @@
 12. With `--header`, an export gives the same tree and bills as it does without the option once its
     lines of column names have been taken out. No good record is ever passed over as a header.
 13. Without `--header`, a line of column names is a bad line.
+14. A name, a prefix, an address or a count is read whole, or refused.
 
 ## Other rules
 - A prefix with bits set past its length, such as 10.1.0.0/8, is refused and not rounded. A bare

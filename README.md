@@ -34,7 +34,8 @@ gets IPv4 traffic.
 
 The first file has a prefix on each line, and may have a customer's name after it. The second, or
 standard input, has an address and a byte count on each line. In both, spaces or a comma go between
-the two, and `#` starts a comment.
+the two. `#` starts a comment at the start of a line, or after a space or a tab. Anywhere else it's
+part of its word, so `shop#1` is a bad name and `15#` is a bad count.
 
 Both must end in LF or CR LF, whether they come from a file, a pipe or standard input, unless they're
 empty or have only a byte order mark. Any other input is refused, whatever its last line holds, and no
@@ -209,6 +210,7 @@ src/laws.stet):
 - A good record is never passed over as a header. Once there's a header, it never changes, and just
   it and its repeats are passed over. That it can only be the first line that isn't blank or a comment
   is only tested.
+- A comment never cuts a word short.
 - Lines that arrive as one, as when they end in a bare CR, are refused if reading them as one could
   drop a prefix or a record, or make one from parts of two.
 - The command lists or counts each good line that it's handed, once. It prints no tree or bill after

@@ -1,4 +1,5 @@
-// Reads the lines of a prefix list and of a file of records. In both, # starts a comment.
+// Reads the lines of a prefix list and of a file of records. In both, # starts a comment at the
+// start of a line, or after a blank or a tab.
 
 pub module
 
@@ -55,7 +56,7 @@ pub fn parse_listing(line: [u8]) -> Listing? fails BadLine {
   }
 
   text = try content_of(line)
-  proof if text.has('#') { listing_has_no_hash(text) }
+  proof listing_has_no_marks(text)
   read_listing(text)
 }
 
@@ -163,7 +164,7 @@ internal fn could_be_names(line: [u8]) -> Bool {
     every record: Record { not is_record_text(uncommented(line).trim(), record) }
   }
 
-  text = line.cut('#').0.trim()
+  text = cut_comment(line).0.trim()
   if text.is_empty() or line.trim().find_in(line_ends) is not none { return false }
 
   first = text[..text.find_in(separators) else text.size]
@@ -173,7 +174,9 @@ internal fn could_be_names(line: [u8]) -> Bool {
     address_has_no_marks(text[..end])
   }
 
-  has_count = after_gap(text[first.size..]).parse_digits(10) is not none
+  // A count that was cut short may have run into the next export's comment.
+  count = after_gap(text[first.size..]).cut('#').0
+  has_count = count.parse_digits(10) is not none
   has_bad_address = has_count and (first.has('.') or first.has(':'))
   Address.parse(first) is none and not has_bad_address
 }
@@ -206,11 +209,20 @@ pub spec fn is_gap(text: [u8]) -> Bool {
 }
 
 pub spec fn uncommented(line: [u8]) -> [u8] {
-  // A comment never cuts a word short.
+  opaque
+
   claim result.is_prefix_of(line)
+  claim result.size == line.size or starts_comment(line, result.size)
+  claim every at in 0..result.size { not starts_comment(line, at) }
+
+  // A comment never cuts a word short.
   claim if result.size < line.size and result.last() is some(last) { last.is_space() }
 
-  line[..line.find('#') else line.size]
+  line[..range_list(0, line.size).find_where(at => starts_comment(line, at)) else line.size]
+}
+
+pub spec fn starts_comment(line: [u8], at: Int) -> Bool {
+  line.get(at) == '#' and (at == 0 or line[at - 1] is ' ' | '\t')
 }
 
 // Whether the comment has a CR or an LF with more than space after it.
@@ -242,11 +254,32 @@ internal fn content_of(line: [u8]) -> [u8]? {
     if hides_a_line(line) { text.has('#') } else { text == uncommented(line).trim() }
   }
 
-  (before, comment) = line.cut('#')
+  claim if has_a_later_entry(line) {
+    result is some(text) and (text.has('#') or text.has('\r') or text.has('\n'))
+  } by {
+    later_entry_shows(line)
+  }
+
+  (before, comment) = cut_comment(line)
 
   // Several lines arrive as one if they end in a bare CR, or if a caller didn't split them. Keeping
   // such a comment has them refused, where dropping it would silently drop the lines after it.
-  hides_lines = comment is some(text) and text.trim_end().find_in(line_ends) is not none
+  hides_lines = comment.trim_end().find_in(line_ends) is not none
   content = if hides_lines { line } else { before.trim() }
   if content.is_empty() { none } else { content }
+}
+
+// Returns what comes before the line's comment, and then the comment with its #, if there is one.
+inline fn cut_comment(line: [u8]) -> ([u8], [u8]) {
+  claim result.0 == uncommented(line) and result.1 == line[result.0.size..]
+
+  var at = line.find_or_end('#')
+  while 0 < at < line.size and not blanks.has(line[at - 1]) {
+    invariant at == line.size or line[at] == '#'
+    invariant every earlier in 0..at { not starts_comment(line, earlier) }
+
+    at += 1 + line[at + 1..].find_or_end('#')
+  }
+
+  (line[..at], line[at..])
 }

@@ -52,12 +52,12 @@ test "a count isn't taken from the next line" {
 test "a name follows its prefix after the same gap as in a record" {
   gap = each(" ", "\t", ",", " ,\t ", "   ")
   name = each("a", "Z", "acme", "Zed-2_b.example.")
-  line = "{each("", " ")}10.1.0.0/16{gap}{name}{each("", " ", "\r", "# birch", " # birch\r")}"
+  line = "{each("", " ")}10.1.0.0/16{gap}{name}{each("", " ", "\r", "\t#birch", " # birch\r")}"
   expect parse_listing(line) == named("10.1.0.0/16", name)
 }
 
 test "a comma or a comment gives no name" {
-  rest = each("", ",", " , ", ",\r", "#acme", " # acme", ", # acme")
+  rest = each("", ",", " , ", ",\r", " #acme", " # acme", ", # acme")
   expect parse_listing("10.1.0.0/16{rest}") == unnamed("10.1.0.0/16")
 }
 
@@ -97,6 +97,17 @@ test "a name isn't taken from the next line, and can't hide one" {
   expect parse_listing("10.1.0.0/16{each(" ", ",")}{end}acme") fails :bad_name
   expect parse_listing("10.1.0.0/16 {each("acme", "acme # a", "# a")}{end}::/0") fails :bad_name
   expect parse_listing("# blocks{end}10.1.0.0/16 acme") fails :bad_prefix
+}
+
+test "a # that follows anything but a blank or a tab is part of its word" {
+  rest =
+    each("#", "#1", "# note", "## note", "#1 # note", "\r# note", "\u{c}# note", "\u{a0}# note")
+  expect parse_prefix("10.1.0.0/16{rest}") fails :bad_prefix
+  expect parse_listing("10.1.0.0/16{rest}") fails :bad_prefix
+  expect parse_listing("10.1.0.0/16,{rest}") fails :bad_name
+  expect parse_listing("10.1.0.0/16 acme{rest}") fails :bad_name
+  expect parse_record("10.0.0.1{rest}") fails :bad_address
+  expect parse_record("10.0.0.1,15{rest}") fails :bad_count
 }
 
 test "parse_prefix refuses a name, and doesn't drop it" {

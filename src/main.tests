@@ -623,6 +623,7 @@ table Columns | line: Str {
   plain       | "src_addr,bytes"
   quoted      | `"Src IPv4 Addr","In Bytes"`
   padded      | " source address\t# of bytes "
+  hashed      | "src#,#bytes"
   dotted      | "ip.src,frame.len"
   dated       | "source,2027"
   numbered    | "0,1"
@@ -685,6 +686,7 @@ test "a bad record, or lines that end in a bare CR, aren't taken for the header"
     "10.1.2.3,9223372036854775808",
     "10.1.2.3,15src_addr,bytes",
     "10.1.2.300,1500",
+    "10.1.2.300,15# exported",
     ".2.3 1500",
     "2001:db8:::1, 1500 # typo",
     "{mark}{mark}10.1.2.3,1500",

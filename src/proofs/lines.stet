@@ -21,10 +21,10 @@ proof fn prefix_has_no_marks(text: [u8]) {
   }
 }
 
-proof fn listing_has_no_hash(text: [u8]) {
-  require text.has('#')
-
-  claim every listing: Listing { not is_listing_text(text, listing) }
+proof fn listing_has_no_marks(text: [u8]) {
+  claim if text.has('#') or text.has('\r') or text.has('\n') {
+    every listing: Listing { not is_listing_text(text, listing) }
+  }
 }
 
 proof fn gap_is_skipped(text: [u8], size: Int) {
@@ -33,4 +33,14 @@ proof fn gap_is_skipped(text: [u8], size: Int) {
 
   spec rest = text.trim_start_chars(blanks)
   claim (rest.strip_prefix(",") else rest).trim_start_chars(blanks) == text[size..]
+}
+
+proof fn later_entry_shows(line: [u8]) {
+  spec written = uncommented(line).trim()
+  claim if has_a_later_entry(line) { hides_a_line(line) or written.has('\r') or written.has('\n') }
+
+  spec start = uncommented(line).size
+  prove every end in 0..start { end + uncommented(line[end..]).size <= start } by {
+    if start < line.size { prove starts_comment(line[end..], start - end) }
+  }
 }
