@@ -717,3 +717,45 @@ test "a # in a name or a count is refused, and doesn't cut it short" with scenar
       == refused(1, "joined:4: {lines.BadLine.bad_count.message}")
   })
 }
+
+test "a block that's withdrawn and added again goes to its new customer" with scenarios {
+  changes = each(
+    "--withdraw 10.1.0.0/16 --add 10.1.0.0/16=cedar",
+    "--add 10.1.0.0/16=cedar --withdraw 10.1.0.0/16",
+  )
+  with_files(() => {
+    write_file("list", "10.0.0.0/8 acme\n10.1.0.0/16{each("", " birch")}\n")
+    expect run_command("list --bill customers {changes}", input: "10.1.2.3,1500\n")
+      == printed("customer,bytes\nacme,0\ncedar,1500\n(unassigned),0\n(unmatched),0")
+  })
+}
+
+test "a block that's added again has just its new name, and so do those under it" with scenarios {
+  bill = """
+    customer,prefix,bytes
+    acme,10.0.0.0/8,50000
+    acme,10.3.0.0/16,4
+    birch,10.2.0.0/16,30
+    cedar,10.1.0.0/16,200
+    cedar,10.1.2.0/24,1500
+    (unmatched),,0
+    """
+  list = "10.0.0.0/8 acme\n10.1.0.0/16 birch\n10.1.2.0/24\n10.2.0.0/16\n10.3.0.0/16 dune\n"
+  input = "10.1.2.3,1500\n10.1.9.9,200\n10.2.0.1,30\n10.3.0.1,4\n10.9.9.9,50000\n"
+  changes = [
+    "--add 10.1.0.0/16=cedar --withdraw 10.1.0.0/16",
+    "--withdraw 10.2.0.0/16 --add 10.2.0.0/16=birch",
+    "--withdraw 10.3.0.0/16 --add 10.3.0.0/16",
+  ]
+  with_files(() => {
+    write_file("list", list)
+    expect run_command("list --bill blocks {changes.join(" ")}", input: input) == printed(bill)
+  })
+}
+
+test "a prefix that only an --add lists can't be withdrawn" with scenarios {
+  with_customers(() => {
+    expect run_command("list day --bill customers --add 10.9.0.0/16=cedar --withdraw 10.9.0.0/16")
+      == refused(1, "can't withdraw 10.9.0.0/16, which isn't listed")
+  })
+}
