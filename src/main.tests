@@ -759,3 +759,76 @@ test "a prefix that only an --add lists can't be withdrawn" with scenarios {
       == refused(1, "can't withdraw 10.9.0.0/16, which isn't listed")
   })
 }
+
+// Each has some of the day's bytes as its own, and there are few so that changes often meet.
+table Place | written: Str      | respelled: Str {
+  outer     | "10.0.0.0/8"      | "::ffff:10.0.0.0/104"
+  middle    | "10.1.0.0/16"     | "::ffff:10.1.0.0/112"
+  inner     | "10.1.2.0/24"     | "::ffff:10.1.2.0/120"
+  apart     | "2001:db8:a::/48" | "2001:DB8:A:0::/48"
+}
+
+type Owner = acme | birch
+data Row { place: Place, owner: Owner? }
+type Rows = List<Row> where it.size <= 6
+type Change = add(Row) | withdraw(Place) | move(Row)
+type Changes = List<Change> where it.size <= 3
+
+fn Row.text(self, gap: Str) -> Text {
+  if @owner is some(owner) { "{@place.written}{gap}{owner.name}" } else { @place.written }
+}
+
+fn Change.options(self) -> Text {
+  match self {
+    :add(row) => " --add {row.text("=")}"
+    :withdraw(place) => " --withdraw {place.respelled}"
+    :move(row) => " --withdraw {row.place.respelled} --add {row.text("=")}"
+  }
+}
+
+// Deletes the lines of each prefix that's withdrawn, and then writes a line for each that's added.
+// Returns none if there was no line to delete.
+fn edited_by_hand(take rows: List<Row>, changes: [Change]) -> List<Row>? {
+  for change in changes {
+    gone = match change {
+      :add(_) => continue
+      :withdraw(place) => place
+      :move(row) => row.place
+    }
+
+    if not rows.any(row => row.place == gone) { return none }
+    rows.retain(row => row.place != gone)
+  }
+
+  for change in changes {
+    if change is :add(row) | :move(row) { rows.push(row) }
+  }
+
+  rows
+}
+
+fn has_clash(rows: [Row]) -> Bool {
+  named = rows.filter(row => row.owner is not none)
+  named.any(a => named.any(b => a.place == b.place and a.owner != b.owner))
+}
+
+test "withdrawing and adding give what a list that was edited by hand does" (
+  rows: Rows,
+  changes: Changes,
+) with scenarios {
+  options = changes.map(change => change.options()).join("")
+  with_files(() => {
+    write_file("list", ended(rows.map(row => row.text(" "))))
+    for report in ["", " --bill customers", " --bill blocks"] {
+      run = run_command("list day{options}{report}")
+      edited = edited_by_hand(rows, changes)
+      if not has_clash(rows) and edited is some(left) and not has_clash(left) {
+        write_file("edited", ended(left.map(row => row.text(" "))))
+        expect run.exit_code == 0 and run == run_command("edited day{report}")
+      } else {
+        reason = if edited is none and not has_clash(rows) { "can't withdraw" } else { "to both" }
+        expect run.exit_code == 1 and run.stdout == "" and run.stderr.contains(reason)
+      }
+    }
+  })
+}
