@@ -30,6 +30,7 @@
     lines of column names have been taken out. No good record is ever passed over as a header.
 13. Without `--header`, a line of column names is a bad line.
 14. A name, a prefix, an address or a count is read whole, or refused.
+15. Withdrawing and adding give the same tree and bills as a list that was edited that way by hand.
 
 ## Other rules
 - A prefix with bits set past its length, such as 10.1.0.0/8, is refused and not rounded. A bare
@@ -38,8 +39,8 @@
   appears twice counts twice, since two flows can look alike.
 - Two names clash only on the same prefix, however it's spelled. The message gives the prefix as the
   tree would print it, and the earlier name first.
-- Withdrawing a prefix that isn't listed is an error. The command applies every `--add` before any
-  `--withdraw`, so a clash is refused even if its prefix is then withdrawn.
+- Withdrawing a prefix that isn't listed is an error, and so is withdrawing one twice, even with an
+  `--add` between. Two names for one prefix clash in the file, withdrawn or not, and among the `--add`s.
 - A withdrawn prefix loses its name, and may be listed again with another or with none.
 - The library says whose any prefix is, listed or not, by the longest named prefix that covers it.
 - `--add PREFIX=` has a malformed name, though a comma with nothing after it gives no name in the
@@ -60,5 +61,6 @@
 - A later header has to match byte for byte, with its blanks and any comment, apart from its line end.
   A header needs a line end like any other line.
 - The command stops at the first bad line, such as a clash, names it, and prints no tree or bill. It
-  reads the list, then each `--add` in order, and then the records. It reports a bad line before a
-  later one that has no end.
+  reads the list, applies each `--withdraw` and then each `--add`, and then reads the records. After a
+  bad withdrawal nothing is added, but trouble in the records is still reported in its place. It
+  reports a bad line before a later one that has no end.

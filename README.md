@@ -48,10 +48,13 @@ since the cut line runs into the next file's first line, and the two may read as
 that each file ends in LF before you join them.
 
 `--top` and `--depth` trim the tree, and `--under PREFIX` starts it at any prefix, listed or not.
-`--add PREFIX`, `--add PREFIX=NAME` and `--withdraw PREFIX` change the list for one run. It exits
-with 1 for a bad or unfinished line, a prefix with two names or a bad withdrawal, with 2 for a bad
-option or a file that can't be read, and with 3 if output was lost. A closed pipe, as after `|
-head`, ends it with the usual 141.
+`--add PREFIX`, `--add PREFIX=NAME` and `--withdraw PREFIX` change the list for one run. Every
+`--withdraw` applies first, to the list as its file has it, and then every `--add`, wherever they stand.
+So `--withdraw 10.1.0.0/16 --add 10.1.0.0/16=cedar` moves that block to cedar.
+
+It exits with 1 for a bad or unfinished line, a prefix with two names or a bad withdrawal, with 2 for a
+bad option or a file that can't be read, and with 3 if output was lost. A closed pipe, as after
+`| head`, ends it with the usual 141.
 
 Memory grows with the prefixes and the distinct addresses. A million prefixes and 100 million records
 from 10 million addresses took about 50 seconds and 840 MB.
@@ -215,6 +218,8 @@ src/laws.stet):
   drop a prefix or a record, or make one from parts of two.
 - The command lists or counts each good line that it's handed, once. It prints no tree or bill after
   a refused line, name, total or withdrawal, or a failed read.
+- Once its changes are accepted, the list has just the prefixes and names that weren't withdrawn, and
+  those that were added. Only a prefix that was listed to begin with can be withdrawn.
 - It prints neither unless the list and the records each end in LF, are empty or have only a byte
   order mark. That supposes that a file isn't changed while it's being read. Files that were joined
   count as one, so only the end of the last is checked.

@@ -8,7 +8,7 @@ import cli
 import io
 import system
 import ./bills
-import ./customers { Clash, Listing, PrefixList }
+import ./customers { Clash, Listing, NotListed, PrefixList }
 import ./headers { Header }
 import ./lines
 import ./outline { Trim }
@@ -25,7 +25,7 @@ data Options {
   top: Size?,                // how many children to name under each line (default: 5)
   depth: Size?,              // how many levels to show (default: 3)
   add: List<Listing>,        // list this prefix too, or with PREFIX=NAME list it for a customer
-  withdraw: List<Prefix>,    // take this prefix off the list
+  withdraw: List<Prefix>,    // take this prefix off the list, before any is added
   bill: Bill?,               // print a bill as CSV, in place of the tree
 }
   where bill is none or (under is none and top is none and depth is none),
@@ -62,7 +62,7 @@ fn main() -> u8 {
     return match e {
       BadInput(bad) => io.report(1, "flow-rollup: {system.unquoted_line(bad.message)}")
       Clash(clash) => io.report(1, "flow-rollup: {system.unquoted_line("{clash}")}")
-      rollups.NotListed(missing) => io.report(
+      NotListed(missing) => io.report(
         1,
         "flow-rollup: can't withdraw {system.unquoted_line("{missing.prefix}")}, which isn't listed",
       )
@@ -92,7 +92,7 @@ fn load(options: Options) -> Tally {
       and Tally.add_list never failed
       and lines.parse_record never failed
       and Tally.add_record never failed
-      and Tally.withdraw never failed
+      and PrefixList.withdraw never failed
       and io.Reader.fill never failed
       and read_lines never failed
       and read_lines.calls.size == 2
@@ -100,7 +100,12 @@ fn load(options: Options) -> Tally {
 
   var list = PrefixList.new()
   read_lines(io.reader(options.list.path()), line => list_line(edit list, line))
-  for listing in options.add { list.add(listing) }
+
+  // A bad withdrawal is the last trouble to be reported, after any in the records.
+  var bad_withdrawal: NotListed? = none
+  change_list(edit list, options.withdraw, options.add) catch NotListed(e) { bad_withdrawal = e }
+  prove if bad_withdrawal is none { PrefixList.withdraw never failed }
+  prove PrefixList.add never failed
 
   var tally = Tally.new()
   var header: Header = if options.header { :awaited } else { :absent }
@@ -108,10 +113,52 @@ fn load(options: Options) -> Tally {
     count_unless_header(edit tally, edit header, line)
   })
 
+  if bad_withdrawal is some(e) { fail e }
+
   // With the records in first, each address walks the trie once, however many records it has.
   tally.add_list(list)
-  for prefix in options.withdraw { tally.withdraw(prefix) }
   tally
+}
+
+fn change_list(edit list: PrefixList, withdrawn: [Prefix], added: [Listing]) {
+  // The list has just the prefixes and the names that weren't withdrawn, and those that were added.
+  spec before = old list
+  claim every prefix: Prefix {
+    if succeeds {
+      list.prefixes.has(prefix)
+        == ((before.prefixes.has(prefix) and not withdrawn.has(prefix))
+          or any listing in added { listing.prefix == prefix })
+    }
+  }
+
+  claim every prefix: Prefix, name: customers.Name {
+    if succeeds {
+      (list.names.get(prefix) == name)
+        == ((before.names.get(prefix) == name and not withdrawn.has(prefix))
+          or added.has(Listing { prefix, name }))
+    }
+  }
+
+  // Only what was listed to begin with can be withdrawn.
+  claim if succeeds {
+    every prefix in withdrawn { before.prefixes.has(prefix) }
+  }
+
+  list.withdraw(withdrawn)
+  spec kept = list
+  for at, listing in added {
+    invariant every prefix: Prefix {
+      list.prefixes.has(prefix)
+        == (kept.prefixes.has(prefix) or any earlier in added[..at] { earlier.prefix == prefix })
+    }
+
+    invariant every prefix: Prefix, name: customers.Name {
+      (list.names.get(prefix) == name)
+        == (kept.names.get(prefix) == name or added[..at].has(Listing { prefix, name }))
+    }
+
+    list.add(listing)
+  }
 }
 
 fn list_line(edit list: PrefixList, line: [u8]) {

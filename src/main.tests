@@ -189,11 +189,13 @@ test "a closed pipe ends it as it does other commands" with scenarios {
   })
 }
 
-test "every prefix is added before any is withdrawn, and none can be withdrawn twice"
+test "every prefix is withdrawn before any is added, and none can be withdrawn twice"
     with scenarios {
+  between = each("", " --add 10.0.0.0/8")
   with_files(() => {
-    expect run_command("list flows --withdraw ::/0 --add ::/0") == run_command("list flows")
-    expect run_command("list flows --withdraw 10.0.0.0/8 --withdraw 10.0.0.0/8")
+    expect run_command("list flows --withdraw 10.0.0.0/8 --add 10.0.0.0/8")
+      == run_command("list flows")
+    expect run_command("list flows --withdraw 10.0.0.0/8{between} --withdraw 10.0.0.0/8")
       == refused(1, "can't withdraw 10.0.0.0/8, which isn't listed")
   })
 }
@@ -262,6 +264,11 @@ test "the first trouble is the one that's reported" with scenarios {
     write_file("cut", "address,bytes\n10.0.0.1,15")
     expect run_command("list cut") == refused(1, "cut:1: expected an IPv4 or IPv6 address")
     expect run_command("typo cut") == refused(1, "typo:2: {lines.BadLine.bad_prefix.message}")
+
+    expect run_command("list cut --withdraw ::/0") == run_command("list cut")
+    expect run_command("list lost --withdraw ::/0") == run_command("list lost")
+    expect run_command("named day --add 10.1.0.0/16=Zed --withdraw ::/0")
+      == refused(1, "can't withdraw ::/0, which isn't listed")
 
     write_file("short", "10.0.0.0/8")
     expect run_command("short {each("cut", "lost", "flows --withdraw ::/0")}")
@@ -388,13 +395,13 @@ test "a bad name is a bad line in the list, and a bad option after --add" with s
   })
 }
 
-test "a second name for a prefix is refused, even if it's then withdrawn" with scenarios {
+test "a second name in the list or among the --adds is refused, withdrawn or not" with scenarios {
   options = each("", " --withdraw 10.1.0.0/16")
   with_files(() => {
     write_file("clash", "10.1.0.0/16 acme\n10.1.0.0/16\n::ffff:10.1.0.0/112 Acme\n")
     expect run_command("clash day{options}")
       == refused(1, "clash:3: 10.1.0.0/16 is given to both acme and Acme")
-    expect run_command("named day --add 10.1.0.0/16=Zed{options}")
+    expect run_command("named day --add 10.1.0.0/16=Zed")
       == refused(1, "10.1.0.0/16 is given to both acme and Zed")
     expect run_command("list day --add 10.1.0.0/16=birch --add 10.1.0.0/16=acme{options}")
       == refused(1, "10.1.0.0/16 is given to both birch and acme")
