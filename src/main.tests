@@ -839,3 +839,23 @@ test "withdrawing and adding give what a list that was edited by hand does" (
     }
   })
 }
+
+test "a damaged first record is refused, as it is without --header" with scenarios {
+  first = each(
+    "10.0.0.1;1500",
+    `"10.0.0.1","1500"`,
+    `"2001:db8::1","1500"`,
+    "1500,10.0.0.1",
+    "10.0.0.1\u{a0}1500",
+    `{"src":"10.0.0.1","bytes":1500}`,
+    "flow#1,10.0.0.1,1500",
+    "10.1.2.300,9223372036854775808",
+  )
+  options = "--bill customers{each("", " --header")}"
+  with_customers(() => {
+    write_file("flows", "{first}\n10.0.0.2,7\n{first}\n")
+    expect run_command("list flows {options}") == bad_address("flows", 1)
+    write_file("flows", "# exported\n{first}\n10.0.0.2,7\n")
+    expect run_command("list flows {options}") == bad_address("flows", 2)
+  })
+}
