@@ -16,6 +16,9 @@ pub fn Header.passes_over(edit self, line: [u8]) -> Bool {
     lines.parse_record(line) fails and not lines.has_a_later_entry(line)
   }
 
+  // Nor is a damaged one, if its address is still there.
+  claim if result { not lines.holds_an_address(line) }
+
   // Only the first line that isn't blank can become the header, and then just it is passed over.
   claim result == @matches(line)
   claim if old self is :awaited and not lines.is_blank(line) {

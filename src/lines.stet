@@ -181,6 +181,24 @@ internal fn could_be_names(line: [u8]) -> Bool {
   Address.parse(first) is none and not has_bad_address
 }
 
+// Whether, outside the comment, some whole run of ASCII letters, digits, . and : is an address.
+pub spec fn holds_an_address(line: [u8]) -> Bool {
+  text = uncommented(line)
+  any end in 0..=text.size {
+    any start in 0..end { is_address_at(text, start, end) }
+  }
+}
+
+pub spec fn is_address_at(text: [u8], start: Int, end: Int) -> Bool {
+  0 <= start < end <= text.size
+    and addr.parse_spec(text[start..end]) is not none
+    and (every at in start..end { is_run_byte(text[at]) })
+    and (start == 0 or not is_run_byte(text[start - 1]))
+    and (end == text.size or not is_run_byte(text[end]))
+}
+
+pub spec fn is_run_byte(c: u8) -> Bool { c is 'a'..='z' | 'A'..='Z' | '0'..='9' | '.' | ':' }
+
 // Skips blanks and tabs, with at most one comma among them.
 inline fn after_gap(text: [u8]) -> [u8] {
   rest = text.trim_start_chars(blanks)

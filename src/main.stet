@@ -188,6 +188,11 @@ fn count_unless_header(edit tally: Tally, edit header: Header, line: [u8]) {
     identical(tally, old tally)
   }
 
+  // A line that holds an address is counted or refused, and never passed over.
+  claim if succeeds and lines.holds_an_address(line) {
+    tally.records().size == (old tally).records().size + 1
+  }
+
   // A line that's no record is refused just when it's neither blank nor the header.
   claim if lines.parse_record(line) fails { succeeds == header.matches(line) }
   claim if old header is not :awaited { header == old header }
