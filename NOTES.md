@@ -27,7 +27,8 @@
 10. Adding or withdrawing a prefix that has no name changes no customer's bytes.
 11. A prefix has at most one name. A second one is refused, and never replaces the first.
 12. With `--header`, an export gives the same tree and bills as it does without the option once its
-    lines of column names have been taken out. No good record is ever passed over as a header.
+    lines of column names have been taken out. No line that holds an address is passed over, unless
+    it's only a comment that holds it.
 13. Without `--header`, a line of column names is a bad line.
 14. A name, a prefix, an address or a count is read whole, or refused.
 15. Withdrawing and adding give the same tree and bills as a list that was edited that way by hand.
@@ -57,6 +58,8 @@
 - Only blanks, tabs and one comma may come between an address and its count, or a prefix and its name.
 - With `--header`, a first line that's a record means that there's no header, so column names on any
   later line are bad.
+- A mistyped address and a count aren't column names even if the count runs into a `#`, as in
+  `10.1.2.300,15# exported`.
 - A first line with a CR in the middle is bad, and isn't a header, since records could follow the CR.
 - A later header has to match byte for byte, with its blanks and any comment, apart from its line end.
   A header needs a line end like any other line.

@@ -71,11 +71,20 @@ Other column names on a later line are a bad line, and line numbers count the he
 mark at the start of the input isn't part of the header. The names aren't used, so a record is still
 an address and then a byte count. The option doesn't apply to the list of prefixes.
 
-**A good record isn't taken for the header.** If the first line's first word, up to a blank or a
-comma, is an address, the line is counted or refused as it would be without the option. One that looks
-like a mistyped address and a count is refused: that's a word with a `.` or a `:` in it and then only
-a number, as in `10.1.2.300,1500`. Any other damaged first record, such as `10.0.0.1;1500`, is taken
-for column names, and passed over along with its repeats.
+**A line that holds an address is never column names.** It's counted or refused as it would be without
+the option. It holds one if, outside its comment, some whole run of ASCII letters, digits, `.` and `:`
+is an address, as in `10.0.0.1;1500`, `1500,10.0.0.1` or `"2001:db8::1","1500"`. A mistyped address and
+a count are refused too: that's a word with a `.` or a `:` in it and then only a number of any length,
+as in `10.1.2.300,1500`.
+
+**Any other first line can still be taken for column names,** and passed over along with its repeats:
+
+- A record whose address is mistyped, and which is damaged in a second way, such as `10.1.2.300;1500`,
+  `"10.1.2.300","1500"` or `10.1.2.300,15x0`.
+- One whose address runs into more letters, digits, `.` or `:`, such as `10.0.0.1:80;1500` or
+  `src:10.0.0.1 bytes:1500`.
+- One whose address is missing or is a plain number, such as `,1500` or `167772161,1500`.
+- Text that's no export, such as `Error: query timed out`. If there's nothing else, everyone is billed 0.
 
 ## Bills
 
@@ -210,9 +219,9 @@ src/laws.stet):
 - Apart from a header, a line is skipped only if it's blank or a comment. Any other is accepted just
   when all of it, up to a comment, is one prefix and at most one name, or one address and one byte
   count, and it's read as what it says.
-- A good record is never passed over as a header. Once there's a header, it never changes, and just
-  it and its repeats are passed over. That it can only be the first line that isn't blank or a comment
-  is only tested.
+- A line that holds an address outside its comment is counted or refused, and never passed over. Once
+  there's a header, it never changes, and just it and its repeats are passed over. That it can only be
+  the first line that isn't blank or a comment is only tested.
 - A comment never cuts a word short.
 - Lines that arrive as one, as when they end in a bare CR, are refused if reading them as one could
   drop a prefix or a record, or make one from parts of two.
@@ -225,7 +234,8 @@ src/laws.stet):
   count as one, so only the end of the last is checked.
 
 Splitting a file into lines, handing each one on, and making the tree or the bill from just what was
-read are only tested. So are telling column names from a bad record, and ignoring a header's line end.
+read are only tested. So are telling column names from a mistyped address and a count, and ignoring a
+header's line end.
 
 **The tree** (src/outline.stet):
 

@@ -51,9 +51,15 @@ proof fn names_are_no_record(line: [u8]) {
   require lines.could_be_names(without_cr(line))
 
   claim lines.parse_record(line) fails and not lines.has_a_later_entry(line)
+  claim not lines.holds_an_address(line)
 
   spec names = without_cr(line)
   prove line.trim() == names.trim()
   prove lines.uncommented(line).trim() == lines.uncommented(names).trim()
   prove not lines.is_blank(line)
+  prove every start: Size, end: Size {
+    if lines.is_address_at(lines.uncommented(line), start, end) {
+      lines.is_address_at(lines.uncommented(names), start, end)
+    }
+  }
 }

@@ -22,3 +22,32 @@ test "a mistyped address and a count aren't column names, however long the count
     expect not is_taken_for_names("{address} {"0".repeat(size)} # typo")
   }
 }
+
+test "column names may have part of an address, or one in their comment" {
+  expect is_taken_for_names(
+    each(
+      "src_addr,bytes # router 192.0.2.1",
+      "src_addr,bytes\t#::1",
+      "netflow::src,netflow::bytes",
+      "v10.0.0.1,bytes",
+      "1.3.6.1.2.1,bytes",
+      "ip.src,",
+    )
+  )
+}
+
+// README.md warns of each of these.
+test "a first line with no address left in it is taken for column names" {
+  expect is_taken_for_names(
+    each(
+      "10.1.2.300;1500",
+      `"10.1.2.300","1500"`,
+      "10.1.2.300,15x0",
+      "10.0.0.1:80;1500",
+      "src:10.0.0.1 bytes:1500",
+      ",1500",
+      "167772161,1500",
+      "Error: query timed out",
+    )
+  )
+}

@@ -20,6 +20,7 @@ pub table BadLine | message: Str {
 const blanks = ascii_set(" \t")
 const separators = ascii_set(" \t,")
 const line_ends = ascii_set("\r\n")
+const run_bytes = ascii_set_where(c => c.is_letter() or c.is_digit() or c is '.' | ':')
 
 // Reads a line such as "10.0.0.0/8", which can't have a name. Returns none if it's blank.
 pub fn parse_prefix(line: [u8]) -> Prefix? fails BadLine {
@@ -160,30 +161,68 @@ fn read_record(text: [u8]) -> Record fails BadLine {
 // Whether a line could be column names. A record can't, even a bad one, and nor can several lines
 // that end in a bare CR, since passing over those would lose their bytes.
 internal fn could_be_names(line: [u8]) -> Bool {
+  claim if result { not holds_an_address(line) }
   claim if result {
     every record: Record { not is_record_text(uncommented(line).trim(), record) }
   }
 
-  text = cut_comment(line).0.trim()
+  (before, _) = cut_comment(line)
+  text = before.trim()
   if text.is_empty() or line.trim().find_in(line_ends) is not none { return false }
+  not has_address_run(before) and not looks_like_a_record(text)
+}
+
+// Whether the text is a word with a . or a : in it and then a count of any length. A record is,
+// even if its address is mistyped.
+fn looks_like_a_record(text: [u8]) -> Bool {
+  claim every record: Record {
+    if is_record_text(text, record) { result }
+  }
 
   first = text[..text.find_in(separators) else text.size]
+  rest = after_gap(text[first.size..])
   prove every end: Size, start: Size, record: Record {
-    if splits_into(text, end, start, record) { end == first.size }
+    if splits_into(text, end, start, record) {
+      end == first.size and rest == text[start..] and (first.has('.') or first.has(':'))
+    }
   } by {
     address_has_no_marks(text[..end])
+    address_has_a_dot_or_colon(text[..end])
+    gap_is_skipped(text[end..], start - end)
   }
 
   // A count that was cut short may have run into the next export's comment.
-  count = after_gap(text[first.size..]).cut('#').0
-  has_count = count.parse_digits(10) is not none
-  has_bad_address = has_count and (first.has('.') or first.has(':'))
-  Address.parse(first) is none and not has_bad_address
+  (count, _) = rest.cut('#')
+  (first.has('.') or first.has(':')) and not count.is_empty() and count.all(c => c.is_digit())
+}
+
+fn has_address_run(text: [u8]) -> Bool {
+  claim result == has_an_address(text)
+
+  var start = 0
+  while start < text.size {
+    decreases text.size - start
+    invariant start == 0 or start > text.size or not is_run_byte(text[start - 1])
+    invariant every from: Size, to: Size {
+      if from < start { not is_address_at(text, from, to) }
+    }
+
+    end = text.skip(start, run_bytes)
+    if start < end and Address.parse(text[start..end]) is not none {
+      prove is_address_at(text, start, end)
+      return true
+    }
+
+    start = end + 1
+  }
+
+  false
 }
 
 // Whether, outside the comment, some whole run of ASCII letters, digits, . and : is an address.
-pub spec fn holds_an_address(line: [u8]) -> Bool {
-  text = uncommented(line)
+pub spec fn holds_an_address(line: [u8]) -> Bool { has_an_address(uncommented(line)) }
+
+pub spec fn has_an_address(text: [u8]) -> Bool {
   any end in 0..=text.size {
     any start in 0..end { is_address_at(text, start, end) }
   }

@@ -9,6 +9,13 @@ proof fn address_has_no_marks(text: [u8]) {
   }
 }
 
+proof fn address_has_a_dot_or_colon(text: [u8]) {
+  claim if addr.parse_spec(text) is not none { text.has('.') or text.has(':') }
+
+  ip_spelled(text)
+  if parsed_ipv4(text) is some(address) { ip_reads4(address) }
+}
+
 proof fn record_has_no_hash(text: [u8]) {
   require text.has('#')
 
