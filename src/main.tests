@@ -859,3 +859,18 @@ test "a damaged first record is refused, as it is without --header" with scenari
     expect run_command("list flows {options}") == bad_address("flows", 2)
   })
 }
+
+test "exports that each begin with a byte order mark can be joined" with scenarios {
+  names = "src_addr,#bytes # router 192.0.2.1"
+  days = [
+    "{mark}{names}\r\n10.1.2.3,1500\r\n",
+    "{mark}{names}\r\n10.9.9.9,40\r\n",
+    "{mark}# exported 2027-01-07\n{names}\n",
+    "{mark}10.1.2.3,2\n",
+  ]
+  with_files(() => {
+    write_file("list", "{each("", mark)}10.0.0.0/8 acme\n{each("", mark)}10.1.0.0/16 birch\n")
+    expect run_command("list --bill customers --header", input: days.join(""))
+      == printed("customer,bytes\nacme,40\nbirch,1502\n(unassigned),0\n(unmatched),0")
+  })
+}
