@@ -874,3 +874,31 @@ test "exports that each begin with a byte order mark can be joined" with scenari
       == printed("customer,bytes\nacme,40\nbirch,1502\n(unassigned),0\n(unmatched),0")
   })
 }
+
+// Each is good in one of the inputs, at least with --header, or else is bad in both.
+table Sample | line: Str {
+  empty      | ""
+  crlf       | "\r"
+  comment    | "# exported"
+  listing    | "10.1.0.0/16 acme"
+  record     | "10.1.2.3,1500"
+  names      | "src_addr,bytes"
+  damaged    | "10.1.2.3;1500"
+}
+
+data Marked { has_mark: Bool, sample: Sample }
+type MarkedLines = List<Marked> where it.size <= 5
+
+test "a byte order mark at the start of any line changes nothing" (all: MarkedLines)
+    with scenarios {
+  plain = ended(all.map(one => "{one.sample.line}"))
+  marked = ended(all.map(one => "{if one.has_mark { mark } else { "" }}{one.sample.line}"))
+  with_files(() => {
+    for command in ["export day", "named export", "named export --header", "named --header"] {
+      write_file("export", plain)
+      expected = run_command(command, input: plain)
+      write_file("export", marked)
+      expect run_command(command, input: marked) == expected
+    }
+  })
+}
