@@ -1,12 +1,7 @@
 # Notes
 
 ## Open questions
-1. With `--header`, what if the records begin with a record, as an export does that was already
-   stripped? Passing it over would lose its bytes, and those of each later line like it, against
-   rules 3 and 7. So it's counted, or refused if it's bad, as without the option. Should a good one be
-   refused too, as a sign that the export lost its start?
-2. Does each day's export begin with a byte order mark? Only the one at the start of the input is
-   dropped. So in joined exports, a later header with a mark isn't the same, and is a bad line.
+None.
 
 ## Rules that must always hold
 1. No byte is billed twice or to the wrong block. A record's bytes go to the longest listed prefix
@@ -55,14 +50,15 @@
 - A comment with a CR or an LF and more text after it makes its line bad, since the lines after it
   would otherwise be skipped. That happens if a line in a file ends in a bare CR, or if a caller of
   the library doesn't split its lines.
+- Only the command ignores a byte order mark. The library refuses a line that begins with one.
 - Only blanks, tabs and one comma may come between an address and its count, or a prefix and its name.
-- With `--header`, a first line that's a record means that there's no header, so column names on any
-  later line are bad.
+- With `--header`, a first line that's a good record is counted. It means that there's no header, so
+  column names on any later line are bad.
 - A mistyped address and a count aren't column names even if the count runs into a `#`, as in
   `10.1.2.300,15# exported`.
 - A first line with a CR in the middle is bad, and isn't a header, since records could follow the CR.
-- A later header has to match byte for byte, with its blanks and any comment, apart from its line end.
-  A header needs a line end like any other line.
+- A later header has to match byte for byte, with its blanks and any comment, apart from its line end
+  and a byte order mark. A header needs a line end like any other line.
 - The command stops at the first bad line, such as a clash, names it, and prints no tree or bill. It
   reads the list, applies each `--withdraw` and then each `--add`, and then reads the records. After a
   bad withdrawal nothing is added, but trouble in the records is still reported in its place. It

@@ -37,6 +37,8 @@ standard input, has an address and a byte count on each line. In both, spaces or
 the two. `#` starts a comment at the start of a line, or after a space or a tab. Anywhere else it's
 part of its word, so `shop#1` is a bad name and `15#` is a bad count.
 
+One byte order mark at the start of any line is ignored, so files that each begin with one can be joined.
+
 Both must end in LF or CR LF, whether they come from a file, a pipe or standard input, unless they're
 empty or have only a byte order mark. Any other input is refused, whatever its last line holds, and no
 option turns that off:
@@ -68,7 +70,7 @@ that's exactly the same, whether it ends in LF or CR LF. So a month's exports ca
     $ cat 2027-01-*.csv | tmp/flow-rollup examples/prefixes.txt --header --bill customers
 
 Other column names on a later line are a bad line, and line numbers count the headers. A byte order
-mark at the start of the input isn't part of the header. The names aren't used, so a record is still
+mark at the start of a line isn't part of the header. The names aren't used, so a record is still
 an address and then a byte count. The option doesn't apply to the list of prefixes.
 
 **A line that holds an address is never column names.** It's counted or refused as it would be without
@@ -235,7 +237,7 @@ src/laws.stet):
 
 Splitting a file into lines, handing each one on, and making the tree or the bill from just what was
 read are only tested. So are telling column names from a mistyped address and a count, and ignoring a
-header's line end.
+header's line end or a line's byte order mark.
 
 **The tree** (src/outline.stet):
 

@@ -242,7 +242,7 @@ fn read_lines(
       }
     }
 
-    handle(unmarked(input.buffered()[..end], line_number)) catch e {
+    handle(unmarked(input.buffered()[..end])) catch e {
       reason: Text = match e {
         lines.BadLine(bad) => bad.message
         Clash(clash) => "{clash}"
@@ -256,7 +256,9 @@ fn read_lines(
     line_number += 1
   }
 
-  if not unmarked(input.buffered(), line_number).is_empty() {
+  // A mark with nothing after it was cut short too, unless it's the whole input.
+  rest = if line_number == 1 { unmarked(input.buffered()) } else { input.buffered() }
+  if not rest.is_empty() {
     reason = "the last line has no line end, so the input may be cut short"
     fail BadInput { message: "{name}:{line_number}: {reason}" }
   }
@@ -277,10 +279,8 @@ fn find_line_end(edit input: io.Reader) -> Size? {
   none
 }
 
-// Drops a byte order mark from the start of the input.
-fn unmarked(line: [u8], line_number: Int) -> [u8] {
-  if line_number == 1 { line.strip_prefix("\u{feff}") else line } else { line }
-}
+// Drops one byte order mark from the start of a line. Joined files may each have begun with one.
+fn unmarked(line: [u8]) -> [u8] { line.strip_prefix("\u{feff}") else line }
 
 // Whether an input is empty, has only a byte order mark, or ends in LF.
 spec fn is_whole(contents: [u8]) -> Bool {

@@ -202,7 +202,7 @@ test "every prefix is withdrawn before any is added, and none can be withdrawn t
 
 const mark = "\u{feff}"
 
-test "input may be empty, and may begin with one byte order mark" with scenarios {
+test "input may be empty, and a line may begin with one byte order mark" with scenarios {
   with_files(() => {
     write_file("empty", each("", mark))
     expect run_command("empty", input: each("", mark))
@@ -212,7 +212,7 @@ test "input may be empty, and may begin with one byte order mark" with scenarios
     expect figures(run_command("marked", input: "{mark}10.0.0.1 5\n")) == [5, 5, 0]
     expect run_command("list", input: "{mark}{mark}\n")
       == refused(1, "standard input:1: expected an IPv4 or IPv6 address")
-    expect run_command("list", input: "{mark}\n{mark}\n")
+    expect run_command("list", input: "{mark}\n{each(mark, " ", "10.0.0.1")}{mark}\n")
       == refused(1, "standard input:2: expected an IPv4 or IPv6 address")
   })
 }
@@ -586,7 +586,7 @@ test "other column names are a bad line, whose number counts the headers" with s
     "src_addr,bytes ",
     "src_addr,bytes # day 3",
     "src_addr,bytes\r\r",
-    "{mark}src_addr,bytes",
+    "{mark}{mark}src_addr,bytes",
   )
   month = "src_addr,bytes\n10.1.2.3,1500\nsrc_addr,bytes\n10.9.9.9,40\n{other}\n10.1.2.3,9\n"
   with_customers(() => {
