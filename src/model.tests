@@ -160,6 +160,17 @@ test "every answer matches the model's" (steps: List<Step>, probe: Block, limit:
   expect_same_children(tally, model, probe.network(), limit)
 }
 
+test "many rollups at once match the model's" (steps: List<Step>, probes: List<Block>) {
+  var tally = Tally.new(), model = Model {}
+  for step in steps { apply(step, edit tally, edit model) }
+
+  unlisted = probes.map(probe => probe.network())
+  asked = unlisted + model.listed + unlisted
+  for network in unlisted { model.listed.push_unique(network) }
+  expect tally.rollups(asked.map(network => prefix("{network}")))
+    == asked.map(network => model.rollup(network))
+}
+
 test "both bills match the model's" (steps: List<Step>) {
   var tally = Tally.new(), model = Model {}
   for step in steps { apply(step, edit tally, edit model) }

@@ -193,6 +193,15 @@ pub fn Tally.rollup(self, prefix: Prefix) -> Int {
   @listed.get(prefix) else @traffic.bytes_in(prefix)
 }
 
+// Returns the rollup of each of these prefixes, listed or not, in the same order.
+pub fn Tally.rollups(self, asked: [Prefix]) -> List<Int> {
+  claim never panics except ["deep recursion"]
+  claim result.size == asked.size
+  claim every at, prefix in asked { result[at] == record_bytes_in(@records(), prefix) }
+
+  asked.map(prefix => @rollup(prefix))
+}
+
 // The prefix that an address's bytes belong to, or none if they're unmatched.
 pub spec fn Tally.owner(self, address: Address) -> Prefix? { @listed.smallest(address) }
 
