@@ -126,12 +126,14 @@ the tree 0.6.
 ## The library
 
 A billing job lives in this project, since another project can't `stet add` the modules in src/. As
-src/billing/main.stet, this prints `acme 40` and `birch 1500`, and then each one's block.
+src/billing/main.stet, this prints `acme 40` and `birch 1500`, then each one's block, and then the
+rollups of three prefixes that aren't listed.
 
 ```stet
 import /src/bills
 import /src/customers { PrefixList }
 import /src/lines
+import /src/prefixes { Prefix }
 import /src/rollups { Tally }
 
 fn main() {
@@ -147,12 +149,21 @@ fn main() {
 
   for row in bills.by_customer(tally).rows { Console.print("{row.customer} {row.bytes}") }
   for row in bills.by_block(tally).rows { Console.print("{row.prefix} {row.bytes}") }
+
+  asked = ["10.1.2.0/24", "10.0.0.0/12", "::/0"].filter_map(text => Prefix.parse(text))
+  for at, bytes in tally.rollups(asked) { Console.print("{asked[at]} {bytes}") }
 }
 ```
 
 `list.add` and `add_list` fail with a `Clash` if a prefix already has another name. Each `add_list` or
 `add_prefixes` visits every address that's been seen, so pass the whole list at once. `parse_prefix`
 reads a line that has no name, and refuses one that has.
+
+**`rollup(prefix)` visits every address that's been seen, unless the prefix is listed.** That's about
+4 ms for a million addresses, on each call. To get many, pass them all to `rollups(prefixes)`, which
+visits each address once and returns their bytes in the same order. They may be nested, repeated, listed
+or not, and of either family, and asking doesn't list them. With a million addresses, the 65,536 /24s of
+a /8 took about 0.1 seconds.
 
 `parse_listing`, `parse_prefix` and `parse_record` accept a line without its end, so they can't tell
 that it was cut short. **A billing job that splits a file into lines itself has to check that the file
@@ -163,6 +174,7 @@ ends in LF.**
 | Change the list, before or after the records | `add_list(list)`, `add_prefixes(prefixes)`, `withdraw(prefix)` |
 | Count a record | `add_record(record)` |
 | Get a number of bytes | `total()`, `rollup(prefix)`, `direct(prefix)`, `unmatched()` |
+| Get many rollups at once | `rollups(prefixes)` |
 | Look under a block, or with `none` at the top level | `children(parent)`, `heaviest_children(parent, limit)` |
 | See what fell outside every prefix | `heaviest_unmatched(limit)` |
 | See where an address's bytes go | `longest_match(address)` |
@@ -184,6 +196,7 @@ src/laws.stet):
 - A prefix's direct bytes are those of just the records whose longest match it is, and the unmatched
   bucket has just those with no match. So billing distinct prefixes for their direct bytes never
   charges for a byte twice, and billing them all charges for every matched byte.
+- Any prefix's rollup, asked for alone or among many, is the bytes of just the records inside it.
 - A listed prefix's rollup is its direct bytes plus its immediate children's rollups. No prefix
   exceeds one that it's inside.
 - The top-level rollups plus the unmatched bucket equal the total of the records.
@@ -252,7 +265,7 @@ as "direct" and "unmatched", and the rows' indentation, shares and columns.
 
 **Also only tested:** the command's options, including `--add`, `--withdraw`, `--bill` and `--header`,
 its messages and exit codes, which trouble it reports first, that it does print the right tree or bill
-for good input, and the billing job above. The library is also compared with a slow model.
+for good input, the billing job above, and that many rollups take seconds. The library is also compared with a slow model.
 
 **Checked as it runs:** that the command's count of lines doesn't overflow, and that recursion stays
 within the stack. A test runs the deepest nesting that there can be.

@@ -185,7 +185,7 @@ pub fn Tally.total(self) -> Int {
 }
 
 // Returns all the bytes in a prefix. If it isn't listed, this visits every address that's been
-// seen.
+// seen, so use `rollups` for many.
 pub fn Tally.rollup(self, prefix: Prefix) -> Int {
   claim never panics except ["deep recursion"]
   claim result == record_bytes_in(@records(), prefix)
@@ -193,13 +193,15 @@ pub fn Tally.rollup(self, prefix: Prefix) -> Int {
   @listed.get(prefix) else @traffic.bytes_in(prefix)
 }
 
-// Returns the rollup of each of these prefixes, listed or not, in the same order.
+// Returns the rollup of each of these prefixes, listed or not, in the same order. It visits every
+// address once, however many are asked for.
 pub fn Tally.rollups(self, asked: [Prefix]) -> List<Int> {
   claim never panics except ["deep recursion"]
   claim result.size == asked.size
   claim every at, prefix in asked { result[at] == record_bytes_in(@records(), prefix) }
 
-  asked.map(prefix => @rollup(prefix))
+  counted = count_traffic(@traffic, asked)
+  asked.map(prefix => counted.get(prefix) else never)
 }
 
 // The prefix that an address's bytes belong to, or none if they're unmatched.

@@ -28,6 +28,12 @@ test "a prefix that isn't listed has a rollup too" {
   expect sample().rollup(prefix("0.0.0.0/0")) == 604_321
 }
 
+test "many rollups come in the order that they were asked for" {
+  asked = ["10.1.8.0/21", "::/0", "10.0.0.0/8", "10.1.8.0/21", "12.0.0.0/8", "0.0.0.0/0"]
+  expect sample().rollups(asked.map(text => prefix(text))) == [20, 50_000, 4321, 20, 0, 604_321]
+  expect sample().rollups([]).is_empty()
+}
+
 test "a prefix that's added late, or twice, counts each record once" {
   var tally = sample()
   tally.add_prefixes([prefix("10.0.0.0/14"), prefix("10.0.0.0/8"), prefix("10.0.0.0/14")])

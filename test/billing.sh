@@ -20,4 +20,7 @@ acme 40
 birch 1500
 10.0.0.0/8 40
 10.1.0.0/16 1500
+10.1.2.0/24 1500
+10.0.0.0/12 1540
+::/0 0
 END
