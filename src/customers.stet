@@ -112,7 +112,13 @@ internal fn PrefixList.withdraw(edit self, withdrawn: [Prefix]) fails NotListed 
   }
 
   @prefixes.retain(prefix => not gone.has(prefix))
-  @names.retain((prefix, _) => not gone.has(prefix))
+  for at, prefix in withdrawn {
+    invariant every other: Prefix {
+      @names.get(other) == if withdrawn[..at].has(other) { none } else { before.names.get(other) }
+    }
+
+    @names.swap_remove(prefix)
+  }
 }
 
 // Whether this list is `before` with one more line.
