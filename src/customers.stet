@@ -108,6 +108,10 @@ internal fn PrefixList.withdraw(edit self, withdrawn: [Prefix]) fails NotListed 
         == (@prefixes.has(other) and gone.has(other) and not withdrawn[..at].has(other))
     }
 
+    invariant every done in 0..at {
+      before.prefixes.has(withdrawn[done]) and not withdrawn[..done].has(withdrawn[done])
+    }
+
     if not left.swap_remove(prefix) { fail NotListed { prefix } }
   }
 
