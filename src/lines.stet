@@ -333,6 +333,8 @@ inline fn cut_comment(line: [u8]) -> ([u8], [u8]) {
   var at = line.find_or_end('#')
   while 0 < at < line.size and not blanks.has(line[at - 1]) {
     invariant at == line.size or line[at] == '#'
+
+    // Each # so far was part of a word.
     invariant every earlier in 0..at { not starts_comment(line, earlier) }
 
     at += 1 + line[at + 1..].find_or_end('#')

@@ -11,9 +11,6 @@ proof fn address_has_no_marks(text: [u8]) {
 
 proof fn address_has_a_dot_or_colon(text: [u8]) {
   claim if addr.parse_spec(text) is not none { text.has('.') or text.has(':') }
-
-  ip_spelled(text)
-  if parsed_ipv4(text) is some(address) { ip_reads4(address) }
 }
 
 proof fn record_has_no_hash(text: [u8]) {
@@ -45,9 +42,4 @@ proof fn gap_is_skipped(text: [u8], size: Int) {
 proof fn later_entry_shows(line: [u8]) {
   spec written = uncommented(line).trim()
   claim if has_a_later_entry(line) { hides_a_line(line) or written.has('\r') or written.has('\n') }
-
-  spec start = uncommented(line).size
-  prove every end in 0..start { end + uncommented(line[end..]).size <= start } by {
-    if start < line.size { prove starts_comment(line[end..], start - end) }
-  }
 }
