@@ -26,7 +26,8 @@ None.
     it's only a comment that holds it.
 13. Without `--header`, a line of column names is a bad line.
 14. A name, a prefix, an address or a count is read whole, or refused.
-15. Withdrawing and adding give the same tree and bills as a list that was edited that way by hand.
+15. Withdrawing and adding give the same tree and bills as a list that was edited that way by hand,
+    unless the run is refused for a clash or a bad withdrawal.
 
 ## Other rules
 - A prefix with bits set past its length, such as 10.1.0.0/8, is refused and not rounded. A bare

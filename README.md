@@ -79,7 +79,8 @@ is an address, as in `10.0.0.1;1500`, `1500,10.0.0.1` or `"2001:db8::1","1500"`.
 a count are refused too: that's a word with a `.` or a `:` in it and then only a number of any length,
 as in `10.1.2.300,1500`.
 
-**Any other first line can still be taken for column names,** and passed over along with its repeats:
+**Any other first line is still taken for column names,** unless it has a CR in the middle, and is passed
+over along with its repeats. That includes:
 
 - A record whose address is mistyped, and which is damaged in a second way, such as `10.1.2.300;1500`,
   `"10.1.2.300","1500"` or `10.1.2.300,15x0`.
@@ -242,8 +243,9 @@ src/laws.stet):
   drop a prefix or a record, or make one from parts of two.
 - The command lists or counts each good line that it's handed, once. It prints no tree or bill after
   a refused line, name, total or withdrawal, or a failed read.
-- Once its changes are accepted, the list has just the prefixes and names that weren't withdrawn, and
-  those that were added. Only a prefix that was listed to begin with can be withdrawn.
+- If the withdrawals and additions are accepted, the list then has just the prefixes and names that
+  weren't withdrawn, and those that were added. Only a prefix that was listed to begin with can be
+  withdrawn. That the bills are those of a list that was edited by hand is only tested.
 - It prints neither unless the list and the records each end in LF, are empty or have only a byte
   order mark. That supposes that a file isn't changed while it's being read. Files that were joined
   count as one, so only the end of the last is checked.
@@ -265,7 +267,8 @@ as "direct" and "unmatched", and the rows' indentation, shares and columns.
 
 **Also only tested:** the command's options, including `--add`, `--withdraw`, `--bill` and `--header`,
 its messages and exit codes, which trouble it reports first, that it does print the right tree or bill
-for good input, the billing job above, and that many rollups take seconds. The library is also compared with a slow model.
+for good input, the billing job above, and that many rollups take seconds. The library is also
+compared with a slow model.
 
 **Checked as it runs:** that the command's count of lines doesn't overflow, and that recursion stays
 within the stack. A test runs the deepest nesting that there can be.
