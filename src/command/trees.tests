@@ -1,0 +1,56 @@
+// The tree that the command prints, and the options that trim it.
+
+import server/scenarios { run_command, write_file }
+import /src/main { printed, with_files }
+
+test "it prints the whole tree" with scenarios {
+  tree = """
+    bytes   share  prefix
+    1,000  100.0%  total
+      750   75.0%  ├─ 10.0.0.0/8
+      400   40.0%  │  ├─ 10.1.0.0/16
+      200   20.0%  │  ├─ 10.2.0.0/16
+      150   15.0%  │  └─ direct
+      250   25.0%  └─ unmatched
+      250   25.0%     └─ 2001:db8::1
+    """
+  with_files(() => { expect run_command("list flows") == printed(tree) })
+}
+
+test "it trims the tree under one prefix" with scenarios {
+  tree = """
+    bytes   share  prefix
+      750  100.0%  10.0.0.0/8
+      400   53.3%  ├─ 10.1.0.0/16
+      200   26.7%  ├─ 1 more prefix
+      150   20.0%  └─ direct
+    """
+  with_files(() => {
+    expect run_command("list flows --under 10.0.0.0/8 --top 1") == printed(tree)
+  })
+}
+
+test "it names five children and shows three levels, unless it's told otherwise" with scenarios {
+  with_files(() => {
+    write_file("bushy", "::/1\n::/2\n::/3\n::/4\n1.0.0.1\n1.0.0.2\n1.0.0.3\n1.0.0.4\n1.0.0.5\n")
+    plain = run_command("bushy flows")
+    expect plain == run_command("bushy flows --top 5 --depth 3")
+    expect plain
+      != run_command("bushy flows {each("--top 4", "--top 6", "--depth 2", "--depth 4")}")
+  })
+}
+
+test "the tree shows the name of a prefix that has its own" with scenarios {
+  tree = """
+    bytes   share  prefix
+    1,230  100.0%  10.1.0.0/16 acme
+      230   18.7%  ├─ 10.1.2.0/24
+       30    2.4%  │  ├─ 10.1.2.128/25 birch
+      200   16.3%  │  └─ direct
+        0    0.0%  ├─ 10.1.0.0/24
+    1,000   81.3%  └─ direct
+    """
+  with_files(() => {
+    expect run_command("named day --under 10.1.0.0/16") == printed(tree)
+  })
+}
