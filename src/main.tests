@@ -27,6 +27,7 @@ const day_of_records = """
 
 pub const mark = "\u{feff}"
 
+// Runs a scene on a machine that has these files. A test gives any others a name of their own.
 pub fn with_files(scene: fn()) {
   files = [
     ("list", "# Ours\n10.0.0.0/8\n10.1.0.0/16  # Acme\n\n10.2.0.0/16\n10.0.0.0/8\n"),
@@ -36,16 +37,10 @@ pub fn with_files(scene: fn()) {
     ),
     ("named", named_list),
     ("day", day_of_records),
+    ("customers", "10.0.0.0/8 acme\n10.1.0.0/16 birch\n2001:db8::/32\n"),
     ("typo", "10.0.0.0/8\n10.1.0.0/8\n"),
   ]
   scenarios.run(main, autostart: false, files: files.map(x => (x.0, x.1.bytes)), scene)
-}
-
-pub fn with_customers(scene: fn()) {
-  with_files(() => {
-    write_file("list", "10.0.0.0/8 acme\n10.1.0.0/16 birch\n2001:db8::/32\n")
-    scene()
-  })
 }
 
 pub fn printed(rows: Str) -> CommandResult { CommandResult { stdout: "{rows}\n" } }
@@ -54,6 +49,11 @@ pub fn refused(exit_code: u8, message: Str) -> CommandResult {
   CommandResult { exit_code, stderr: "flow-rollup: {message}\n" }
 }
 
+pub fn bad_line(name: Str, line_number: Int, reason: lines.BadLine) -> CommandResult {
+  refused(1, "{name}:{line_number}: {reason.message}")
+}
+
+// This spells the message out, so that a change to its words is noticed.
 pub fn bad_address(name: Str, line_number: Int) -> CommandResult {
   refused(1, "{name}:{line_number}: expected an IPv4 or IPv6 address")
 }
@@ -71,8 +71,8 @@ pub fn figures(run: CommandResult) -> List<Int> {
 
 test "bad input is refused, and no tree is printed" with scenarios {
   with_files(() => {
-    expect run_command("typo flows") == refused(1, "typo:2: {lines.BadLine.bad_prefix.message}")
-    expect run_command("list list") == refused(1, "list:2: expected an IPv4 or IPv6 address")
+    expect run_command("typo flows") == bad_line("typo", 2, :bad_prefix)
+    expect run_command("list list") == bad_address("list", 2)
     expect run_command("list", input: "::1 9223372036854775807\n::2 1\n")
       == refused(1, "standard input:2: the total is over 2^63 - 1 bytes")
     expect run_command("list flows --withdraw 10.3.0.0/16")
@@ -85,8 +85,8 @@ test "bad input is refused, and no tree is printed" with scenarios {
 test "the first trouble is the one that's reported" with scenarios {
   with_files(() => {
     write_file("cut", "address,bytes\n10.0.0.1,15")
-    expect run_command("list cut") == refused(1, "cut:1: expected an IPv4 or IPv6 address")
-    expect run_command("typo cut") == refused(1, "typo:2: {lines.BadLine.bad_prefix.message}")
+    expect run_command("list cut") == bad_address("cut", 1)
+    expect run_command("typo cut") == bad_line("typo", 2, :bad_prefix)
 
     expect run_command("list cut --withdraw ::/0") == run_command("list cut")
     expect run_command("list lost --withdraw ::/0") == run_command("list lost")

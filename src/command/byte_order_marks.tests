@@ -1,7 +1,7 @@
 // The command ignores one byte order mark at the start of a line.
 
 import server/scenarios { run_command, write_file }
-import /src/main { figures, mark, printed, refused, with_files }
+import /src/main { bad_address, figures, mark, printed, refused, with_files }
 import ./exports { ended }
 
 test "input may be empty, and a line may begin with one byte order mark" with scenarios {
@@ -12,10 +12,9 @@ test "input may be empty, and a line may begin with one byte order mark" with sc
 
     write_file("marked", "{mark}10.0.0.0/8\n")
     expect figures(run_command("marked", input: "{mark}10.0.0.1 5\n")) == [5, 5, 0]
-    expect run_command("list", input: "{mark}{mark}\n")
-      == refused(1, "standard input:1: expected an IPv4 or IPv6 address")
+    expect run_command("list", input: "{mark}{mark}\n") == bad_address("standard input", 1)
     expect run_command("list", input: "{mark}\n{each(mark, " ", "10.0.0.1")}{mark}\n")
-      == refused(1, "standard input:2: expected an IPv4 or IPv6 address")
+      == bad_address("standard input", 2)
   })
 }
 
@@ -28,8 +27,8 @@ test "exports that each begin with a byte order mark can be joined" with scenari
     "{mark}10.1.2.3,2\n",
   ]
   with_files(() => {
-    write_file("list", "{each("", mark)}10.0.0.0/8 acme\n{each("", mark)}10.1.0.0/16 birch\n")
-    expect run_command("list --bill customers --header", input: days.join(""))
+    write_file("blocks", "{each("", mark)}10.0.0.0/8 acme\n{each("", mark)}10.1.0.0/16 birch\n")
+    expect run_command("blocks --bill customers --header", input: days.join(""))
       == printed("customer,bytes\nacme,40\nbirch,1502\n(unassigned),0\n(unmatched),0")
   })
 }

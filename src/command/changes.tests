@@ -1,7 +1,7 @@
 // Changing the list with --withdraw and --add.
 
 import server/scenarios { run_command, write_file }
-import /src/main { printed, refused, with_customers, with_files }
+import /src/main { printed, refused, with_files }
 import ./exports { ended }
 
 test "it adds and withdraws prefixes" with scenarios {
@@ -84,8 +84,8 @@ test "a block that's withdrawn and added again goes to its new customer" with sc
     "--add 10.1.0.0/16=cedar --withdraw 10.1.0.0/16",
   )
   with_files(() => {
-    write_file("list", "10.0.0.0/8 acme\n10.1.0.0/16{each("", " birch")}\n")
-    expect run_command("list --bill customers {changes}", input: "10.1.2.3,1500\n")
+    write_file("blocks", "10.0.0.0/8 acme\n10.1.0.0/16{each("", " birch")}\n")
+    expect run_command("blocks --bill customers {changes}", input: "10.1.2.3,1500\n")
       == printed("customer,bytes\nacme,0\ncedar,1500\n(unassigned),0\n(unmatched),0")
   })
 }
@@ -108,15 +108,16 @@ test "a block that's added again has just its new name, and so do those under it
     "--withdraw 10.3.0.0/16 --add 10.3.0.0/16",
   ]
   with_files(() => {
-    write_file("list", list)
-    expect run_command("list --bill blocks {changes.join(" ")}", input: input) == printed(bill)
+    write_file("blocks", list)
+    expect run_command("blocks --bill blocks {changes.join(" ")}", input: input) == printed(bill)
   })
 }
 
 test "a prefix that only an --add lists can't be withdrawn" with scenarios {
-  with_customers(() => {
-    expect run_command("list day --bill customers --add 10.9.0.0/16=cedar --withdraw 10.9.0.0/16")
-      == refused(1, "can't withdraw 10.9.0.0/16, which isn't listed")
+  with_files(() => {
+    expect run_command(
+      "customers day --bill customers --add 10.9.0.0/16=cedar --withdraw 10.9.0.0/16"
+    ) == refused(1, "can't withdraw 10.9.0.0/16, which isn't listed")
   })
 }
 
@@ -191,9 +192,9 @@ test "withdrawing and adding give what a list that was edited by hand does" (
 ) with scenarios {
   options = changes.map(change => change.options()).join("")
   with_files(() => {
-    write_file("list", ended(rows.map(row => row.text(" "))))
+    write_file("blocks", ended(rows.map(row => row.text(" "))))
     for report in ["", " --bill customers", " --bill blocks"] {
-      run = run_command("list day{options}{report}")
+      run = run_command("blocks day{options}{report}")
       edited = edited_by_hand(rows, changes)
       if not has_clash(rows) and edited is some(left) and not has_clash(left) {
         write_file("edited", ended(left.map(row => row.text(" "))))

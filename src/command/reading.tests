@@ -2,7 +2,7 @@
 
 import server/scenarios { run_command, write_file }
 import /src/lines
-import /src/main { bad_address, figures, printed, refused, with_customers, with_files }
+import /src/main { bad_line, figures, printed, refused, with_files }
 import ./exports { Entries, ended }
 
 test "it reads records from standard input" with scenarios {
@@ -22,9 +22,9 @@ test "lines may end in CR LF" with scenarios {
         0    0.0%  └─ unmatched
     """
   with_files(() => {
-    write_file("list", "10.0.0.0/8\r\n10.1.0.0/16{each("", " # Acme\r\n")}\r\n")
-    write_file("flows", "10.1.0.1 700\r\n10.0.0.1 1500{each("", " # last\r\n")}\r\n")
-    expect run_command("list flows") == printed(tree)
+    write_file("blocks", "10.0.0.0/8\r\n10.1.0.0/16{each("", " # Acme\r\n")}\r\n")
+    write_file("export", "10.1.0.1 700\r\n10.0.0.1 1500{each("", " # last\r\n")}\r\n")
+    expect run_command("blocks export") == printed(tree)
   })
 }
 
@@ -42,7 +42,7 @@ test "a bad name is a bad line in the list, and a bad option after --add" with s
 }
 
 test "a # in a name or a count is refused, and doesn't cut it short" with scenarios {
-  with_customers(() => {
+  with_files(() => {
     write_file("shops", "10.0.0.0/8 shop#1\n10.1.0.0/16 shop#2\n")
     expect run_command("shops day --bill customers")
       == refused(1, "shops:1: expected one customer name after the prefix")
@@ -52,8 +52,8 @@ test "a # in a name or a count is refused, and doesn't cut it short" with scenar
 
     first_day = "# exported 2027-01-05\nsrc_addr,bytes\n10.1.2.3,700 #first\n10.0.0.1,15"
     write_file("joined", "{first_day}# exported 2027-01-06\nsrc_addr,bytes\n10.1.2.3,9\n")
-    expect run_command("list joined --bill customers --header")
-      == refused(1, "joined:4: {lines.BadLine.bad_count.message}")
+    expect run_command("customers joined --bill customers --header")
+      == bad_line("joined", 4, :bad_count)
   })
 }
 
@@ -80,6 +80,6 @@ test "one bad line stops the run, wherever it is" (before: Entries, flaw: Flaw, 
   all.append(after.map(entry => entry.line()))
   with_files(() => {
     expect run_command("list", input: ended(all))
-      == refused(1, "standard input:{before.size + 1}: {flaw.reason.message}")
+      == bad_line("standard input", before.size + 1, flaw.reason)
   })
 }
