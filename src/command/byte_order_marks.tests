@@ -2,7 +2,7 @@
 
 import server/scenarios { run_command, write_file }
 import /src/main { bad_address, figures, mark, printed, refused, with_files }
-import ./exports { ended }
+import ./exports { Format, file_of }
 
 test "input may be empty, and a line may begin with one byte order mark" with scenarios {
   with_files(() => {
@@ -49,8 +49,8 @@ type MarkedLines = List<Marked> where it.size <= 5
 
 test "a byte order mark at the start of any line changes nothing" (all: MarkedLines)
     with scenarios {
-  plain = ended(all.map(one => "{one.sample.line}"))
-  marked = ended(all.map(one => "{if one.has_mark { mark } else { "" }}{one.sample.line}"))
+  plain = file_of(all.map(one => "{one.sample.line}"))
+  marked = all.map(one => file_of([one.sample.line], Format { is_marked: one.has_mark })).join("")
   with_files(() => {
     for command in ["export day", "named export", "named export --header", "named --header"] {
       write_file("export", plain)

@@ -2,7 +2,7 @@
 
 import server/scenarios { run_command, write_file }
 import /src/main { printed, refused, with_files }
-import ./exports { ended }
+import ./exports { file_of }
 
 test "it adds and withdraws prefixes" with scenarios {
   tree = """
@@ -192,12 +192,12 @@ test "withdrawing and adding give what a list that was edited by hand does" (
 ) with scenarios {
   options = changes.map(change => change.options()).join("")
   with_files(() => {
-    write_file("blocks", ended(rows.map(row => row.text(" "))))
+    write_file("blocks", file_of(rows.map(row => row.text(" "))))
     for report in ["", " --bill customers", " --bill blocks"] {
       run = run_command("blocks day{options}{report}")
       edited = edited_by_hand(rows, changes)
       if not has_clash(rows) and edited is some(left) and not has_clash(left) {
-        write_file("edited", ended(left.map(row => row.text(" "))))
+        write_file("edited", file_of(left.map(row => row.text(" "))))
         expect run.exit_code == 0 and run == run_command("edited day{report}")
       } else {
         reason = if edited is none and not has_clash(rows) { "can't withdraw" } else { "to both" }

@@ -3,7 +3,7 @@
 import server/scenarios { run_command, write_file }
 import /src/lines { BadLine }
 import /src/main { bad_address, bad_line, mark, printed, refused, with_files }
-import ./exports { Entries, Export }
+import ./exports { Entries, Format, file_of, lines_of }
 
 test "column names are passed over with --header, and refused without it" with scenarios {
   with_files(() => {
@@ -141,8 +141,9 @@ test "a damaged first record is refused, as it is without --header" with scenari
   })
 }
 
-test "--header changes nothing for records that have none" (export: Export) with scenarios {
-  input = export.text(:standard_input)
+test "--header changes nothing for records that have none" (entries: Entries, format: Format)
+    with scenarios {
+  input = file_of(lines_of(entries), format)
   with_files(() => {
     expect run_command("list --header", input: input) == run_command("list", input: input)
   })
@@ -159,21 +160,18 @@ table Columns | line: Str {
   accented    | "adresse d'émission;octets"
 }
 
-data Day { is_crlf: Bool, entries: Entries }
-data Month { is_marked: Bool, has_preamble: Bool, columns: Columns, days: Days }
+data Day { format: Format, entries: Entries }
+data Month { has_preamble: Bool, columns: Columns, days: Days }
 type Days = List<Day> where it.size <= 4
 
 // The days' exports, joined, with or without their lines of column names.
 fn Month.text(self, has_names: Bool) -> Text {
-  var text: Text = if @is_marked { mark } else { "" }
-  for day in @days {
-    end = if day.is_crlf { "\r\n" } else { "\n" }
-    if @has_preamble { text.add("# exported{end}{end}") }
-    if has_names { text.add("{@columns.line}{end}") }
-    for entry in day.entries { text.add("{entry.line()}{end}") }
-  }
+  var heading: List<Text> = if @has_preamble { ["# exported", ""] } else { [] }
+  if has_names { heading.push(@columns.line) }
 
-  text
+  // A day with no lines would only put a second byte order mark in front of the next.
+  days = @days.filter(day => heading.size + day.entries.size > 0)
+  days.map(day => file_of(heading + lines_of(day.entries), day.format)).join("")
 }
 
 test "an export gives what it does once its column names are taken out" (month: Month)

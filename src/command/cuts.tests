@@ -2,7 +2,7 @@
 
 import server/scenarios { CommandResult, run_command, start_command, write_file }
 import /src/main { cut_short, figures, mark, with_files }
-import ./exports { Export, Source }
+import ./exports { Entries, Entry, Format, file_of }
 
 test "input that was cut short is refused" with scenarios {
   with_files(() => {
@@ -56,6 +56,14 @@ test "a pause in a pipe isn't a cut, wherever it comes" with scenarios {
   })
 }
 
+type Source = list_file | records_file | standard_input
+
+// The list gets a prefix in place of each record.
+fn Source.line(self, entry: Entry) -> Text {
+  if self is :list_file and entry is :flow(_, bytes) { return "10.{bytes % 256}.0.0/16" }
+  entry.line()
+}
+
 // Runs the command with these bytes as one of its inputs, and returns that input's name too.
 fn Source.run(self, bytes: [u8]) -> (CommandResult, Text) {
   write_file("export", bytes)
@@ -66,9 +74,12 @@ fn Source.run(self, bytes: [u8]) -> (CommandResult, Text) {
   }
 }
 
-test "an export is accepted just when it stops between lines" (export: Export, source: Source)
-    with scenarios {
-  text = export.text(source)
+test "an export is accepted just when it stops between lines" (
+  entries: Entries,
+  format: Format,
+  source: Source,
+) with scenarios {
+  text = file_of(entries.map(entry => source.line(entry)), format)
   with_files(() => {
     for size in 0..=text.size {
       kept = text.bytes[..size]

@@ -1,8 +1,21 @@
-// Generated files of records, for the tests in this folder.
+// Builds the inputs of this folder's generated tests.
 
 import /src/main { mark }
 
-// A line of records, and each way that one can be bad.
+// How a file begins, and how its lines end.
+pub data Format { is_marked: Bool = false, is_crlf: Bool = false }
+
+// Returns the text of a file that has these lines.
+pub fn file_of(lines: [Text], format: Format = Format {}) -> Text {
+  var text: Text = if format.is_marked { mark } else { "" }
+  for line in lines {
+    text.add("{line}{if format.is_crlf { "\r\n" } else { "\n" }}")
+  }
+
+  text
+}
+
+// A good line of records.
 pub type Entry = flow(is_listed: Bool, bytes: u16) | blank | comment
 pub type Entries = List<Entry> where it.size <= 12
 
@@ -15,22 +28,4 @@ pub fn Entry.line(self) -> Text {
   }
 }
 
-pub fn ended(texts: [Text]) -> Text { texts.map(text => "{text}\n").join("") }
-
-pub type Source = list_file | records_file | standard_input
-
-pub data Export { is_marked: Bool, is_crlf: Bool, entries: Entries }
-
-pub fn Export.text(self, source: Source) -> Text {
-  var text: Text = if @is_marked { mark } else { "" }
-  for entry in @entries {
-    text.add(match entry {
-      :flow(_, bytes) if source is :list_file => "10.{bytes % 256}.0.0/16"
-      else => entry.line()
-    })
-
-    text.add(if @is_crlf { "\r\n" } else { "\n" })
-  }
-
-  text
-}
+pub fn lines_of(entries: [Entry]) -> List<Text> { entries.map(entry => entry.line()) }

@@ -3,7 +3,7 @@
 import server/scenarios { run_command, write_file }
 import /src/lines
 import /src/main { bad_line, figures, printed, refused, with_files }
-import ./exports { Entries, ended }
+import ./exports { Entries, file_of, lines_of }
 
 test "it reads records from standard input" with scenarios {
   with_files(() => {
@@ -61,11 +61,12 @@ test "every line is counted, wherever it is" (entries: Entries) with scenarios {
   listed = entries.sum(entry => if entry is :flow(true, bytes) { Int(bytes) } else { 0 })
   unmatched = entries.sum(entry => if entry is :flow(false, bytes) { Int(bytes) } else { 0 })
   with_files(() => {
-    run = run_command("list --depth 1", input: ended(entries.map(entry => entry.line())))
+    run = run_command("list --depth 1", input: file_of(lines_of(entries)))
     expect figures(run) == [listed + unmatched, listed, unmatched]
   })
 }
 
+// Each way that a line of records can be bad.
 table Flaw  | line: Str                    | reason: lines.BadLine {
   header    | "address,bytes"              | :bad_address
   no_count  | "10.0.0.1"                   | :bad_count
@@ -75,11 +76,9 @@ table Flaw  | line: Str                    | reason: lines.BadLine {
 
 test "one bad line stops the run, wherever it is" (before: Entries, flaw: Flaw, after: Entries)
     with scenarios {
-  var all = before.map(entry => entry.line())
-  all.push(flaw.line)
-  all.append(after.map(entry => entry.line()))
+  input = file_of(lines_of(before) + [flaw.line] + lines_of(after))
   with_files(() => {
-    expect run_command("list", input: ended(all))
+    expect run_command("list", input: input)
       == bad_line("standard input", before.size + 1, flaw.reason)
   })
 }
