@@ -99,6 +99,19 @@ test "the first trouble is the one that's reported" with scenarios {
   })
 }
 
+test "a bad withdrawal comes after a bad record, and before a clash among the --adds"
+    with scenarios {
+  adds = "--add 10.2.0.0/16=cedar --add 10.2.0.0/16=dune"
+  twice = "--withdraw 10.1.0.0/16 --withdraw ::ffff:10.1.0.0/112"
+  with_files(() => {
+    write_file("export", "10.1.2.3,1500\n10.9.9.9,4x\n")
+    expect run_command("customers export --bill customers --withdraw 10.9.0.0/16")
+      == refused(1, "export:2: expected one byte count after the address, from 0 to 2^63 - 1")
+    expect run_command("customers --bill customers {adds} {twice}", input: "10.1.2.3,1500\n")
+      == refused(1, "can't withdraw 10.1.0.0/16, which isn't listed")
+  })
+}
+
 test "a clash is reported in its turn" with scenarios {
   with_files(() => {
     write_file("clash", "::/0 a\n::/0 b\n{each("typo\n", "::/1")}")

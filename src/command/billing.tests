@@ -34,6 +34,29 @@ test "it bills each block" with scenarios {
   })
 }
 
+test "IPv4-mapped prefixes are billed as IPv4, up to the largest total" with scenarios {
+  bill = """
+    customer,prefix,bytes
+    acme,10.0.0.0/8,9223372036854775800
+    four,0.0.0.0/0,4
+    six,::/0,3
+    (unmatched),,0
+    """
+  with_files(() => {
+    write_file("blocks", "::/0 six\n::ffff:0:0/96 four\n::ffff:10.0.0.0/104 acme\n")
+    write_file("export", "10.0.0.1,9223372036854775800\n::ffff:192.0.2.1,4\n::10.0.0.1,3\n")
+    expect run_command("blocks export --bill blocks") == printed(bill)
+  })
+}
+
+test "a total that's too large gives no bill, though each row would fit" with scenarios {
+  with_files(() => {
+    write_file("export", "10.0.0.1,9223372036854775800\n10.1.0.1,7\n192.0.2.1,1\n")
+    expect run_command("customers export --bill customers")
+      == refused(1, "export:3: the total is over 2^63 - 1 bytes")
+  })
+}
+
 test "a bill of nothing still has its header and last rows" with scenarios {
   with_files(() => {
     write_file("empty", "")

@@ -92,8 +92,9 @@ test "--header doesn't reorder the columns, apply to the list or take a value" w
 }
 
 test "a first record isn't taken for the header, and nor are its repeats" with scenarios {
+  preamble = each("", "# no column names\n")
   with_files(() => {
-    write_file("export", "10.1.2.3,1500\n10.9.9.9,40\n10.1.2.3,1500\n")
+    write_file("export", "{preamble}10.1.2.3,1500\n10.9.9.9,40\n10.1.2.3,1500\n")
     expect run_command("customers export --header --bill customers")
       == printed("customer,bytes\nacme,40\nbirch,3000\n(unassigned),0\n(unmatched),0")
 

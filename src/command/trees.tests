@@ -54,3 +54,40 @@ test "the tree shows the name of a prefix that has its own" with scenarios {
     expect run_command("named day --under 10.1.0.0/16") == printed(tree)
   })
 }
+
+test "what a prefix that isn't listed leaves to no child is called other" with scenarios {
+  tree = """
+    bytes   share  prefix
+    1,000  100.0%  10.0.0.0/12 (not listed)
+      500   50.0%  ├─ 10.1.0.0/16 birch
+      300   30.0%  ├─ 2 more prefixes
+      200   20.0%  └─ other
+    """
+  list = "10.0.0.0/8 acme\n10.1.0.0/16 birch\n10.1.2.0/24\n10.2.0.0/16\n10.3.0.0/16\n"
+  input = "10.1.2.3 100\n10.1.9.9 400\n10.2.0.1 250\n10.3.0.1 50\n10.4.0.1 200\n10.200.0.1 7000\n"
+  with_files(() => {
+    write_file("blocks", list)
+    expect run_command("blocks --under 10.0.0.0/12 --top 1 --depth 1", input: input)
+      == printed(tree)
+  })
+}
+
+test "equal weights are ranked by address, with IPv4 first" with scenarios {
+  tree = """
+    bytes   share  prefix
+    1,000  100.0%  total
+      100   10.0%  ├─ 10.0.0.1/32
+      100   10.0%  ├─ 192.0.2.0/24
+      100   10.0%  ├─ 1 more prefix
+      700   70.0%  └─ unmatched
+      200   20.0%     ├─ 8.8.8.8
+      200   20.0%     ├─ 9.9.9.9
+      300   30.0%     └─ other addresses
+    """
+  matched = "2001:db8::1 100\n192.0.2.1 100\n10.0.0.1 100\n"
+  unmatched = "::1 200\n9.9.9.9 100\n::ffff:9.9.9.9 100\n8.8.8.8 200\n10.0.0.2 100\n"
+  with_files(() => {
+    write_file("blocks", "2001:db8::/32\n192.0.2.0/24\n10.0.0.1\n")
+    expect run_command("blocks --top 2", input: matched + unmatched) == printed(tree)
+  })
+}
