@@ -4,12 +4,9 @@
 set -eu
 
 project=$(dirname "$0")/..
-mkdir -p src/analyst src/proofs
-cp "$project"/package.stet .
-cp "$project"/src/*.stet src
-cp "$project"/src/proofs/*.stet src/proofs
+. "$project/test/build_job.sh"
 
-cat > src/analyst/main.stet <<'END'
+build_job analyst <<'END'
 import /src/lines
 import /src/prefixes { Prefix }
 import /src/rollups { Tally }
@@ -57,6 +54,5 @@ fn main() {
 }
 END
 
-stet build src/analyst/main.stet --dev -o analyst
 timeout 60 ./analyst > out
 printf '65536 are right\n147585 are right\n' | diff - out

@@ -3,17 +3,13 @@
 set -eu
 
 project=$(dirname "$0")/..
-mkdir -p src/billing src/proofs
-cp "$project"/package.stet .
-cp "$project"/src/*.stet src
-cp "$project"/src/proofs/*.stet src/proofs
+. "$project/test/build_job.sh"
 
 # Its list gets each block a second time, one as it was and one in another spelling.
 sed -n '/^```stet$/,/^```$/{/^```/!p;}' "$project/README.md" |
-  sed 's|"10.1.0.0/16 birch"|&, &, "::ffff:10.0.0.0/104"|' > src/billing/main.stet
+  sed 's|"10.1.0.0/16 birch"|&, &, "::ffff:10.0.0.0/104"|' | build_job billing
 grep -q ::ffff: src/billing/main.stet
 
-stet build src/billing/main.stet --dev -o billing
 ./billing > out
 diff - out <<'END'
 acme 40
