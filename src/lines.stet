@@ -67,29 +67,28 @@ fn read_listing(text: [u8]) -> Listing fails BadLine {
     if is_listing_text(text, listing) { succeeds and result == listing }
   }
 
-  prefix_end = text.find_in(separators) else text.size
-  word = after_gap(text[prefix_end..])
+  (first, rest) = cut_at_gap(text)
   prove every end: Size, start: Size, listing: Listing {
-    if is_listing_at(text, end, start, listing) { end == prefix_end and word == text[start..] }
+    if is_listing_at(text, end, start, listing) { first == text[..end] and rest == text[start..] }
   } by {
     prefix_has_no_marks(text[..end])
     gap_is_skipped(text[end..], start - end)
   }
 
-  prefix = Prefix.parse(text[..prefix_end]) else fail BadLine.bad_prefix
+  prefix = Prefix.parse(first) else fail BadLine.bad_prefix
   prove every other: Prefix {
-    if other.is_spelled(text[..prefix_end]) { other == prefix }
+    if other.is_spelled(first) { other == prefix }
   } by {
-    prefixes.one_prefix_per_text(text[..prefix_end], prefix, other)
+    prefixes.one_prefix_per_text(first, prefix, other)
   }
 
-  name: Name? = if word.is_empty() {
+  name: Name? = if rest.is_empty() {
     none
   } else {
-    customers.parse_name(word) else fail BadLine.bad_name
+    customers.parse_name(rest) else fail BadLine.bad_name
   }
 
-  prove is_listing_at(text, prefix_end, text.size - word.size, Listing { prefix, name })
+  prove is_listing_at(text, first.size, text.size - rest.size, Listing { prefix, name })
   Listing { prefix, name }
 }
 
@@ -142,19 +141,11 @@ fn read_record(text: [u8]) -> Record fails BadLine {
     if is_record_text(text, record) { succeeds and result == record }
   }
 
-  address_end = text.find_in(separators) else text.size
-  address = Address.parse(text[..address_end]) else fail BadLine.bad_address
-
-  digits = after_gap(text[address_end..])
-  prove every end: Size, start: Size, record: Record {
-    if splits_into(text, end, start, record) { end == address_end and digits == text[start..] }
-  } by {
-    address_has_no_marks(text[..end])
-    gap_is_skipped(text[end..], start - end)
-  }
-
-  bytes = digits.parse_digits(10) else fail BadLine.bad_count
-  prove splits_into(text, address_end, text.size - digits.size, Record { address, bytes })
+  (first, rest) = cut_at_gap(text)
+  proof record_is_cut_at_its_gap(text)
+  address = Address.parse(first) else fail BadLine.bad_address
+  bytes = rest.parse_digits(10) else fail BadLine.bad_count
+  prove splits_into(text, first.size, text.size - rest.size, Record { address, bytes })
   Record { address, bytes: ByteCount(bytes) }
 }
 
@@ -179,17 +170,9 @@ fn looks_like_a_record(text: [u8]) -> Bool {
     if is_record_text(text, record) { result }
   }
 
-  first = text[..text.find_in(separators) else text.size]
-  rest = after_gap(text[first.size..])
-  prove every end: Size, start: Size, record: Record {
-    if splits_into(text, end, start, record) {
-      end == first.size and rest == text[start..] and (first.has('.') or first.has(':'))
-    }
-  } by {
-    address_has_no_marks(text[..end])
-    address_has_a_dot_or_colon(text[..end])
-    gap_is_skipped(text[end..], start - end)
-  }
+  (first, rest) = cut_at_gap(text)
+  proof record_is_cut_at_its_gap(text)
+  proof address_has_a_dot_or_colon(first)
 
   // A count that was cut short may have run into the next export's comment.
   (count, _) = rest.cut('#')
@@ -238,10 +221,12 @@ pub spec fn is_address_at(text: [u8], start: Int, end: Int) -> Bool {
 
 pub spec fn is_run_byte(c: u8) -> Bool { c is 'a'..='z' | 'A'..='Z' | '0'..='9' | '.' | ':' }
 
-// Skips blanks and tabs, with at most one comma among them.
-inline fn after_gap(text: [u8]) -> [u8] {
-  rest = text.trim_start_chars(blanks)
-  (rest.strip_prefix(",") else rest).trim_start_chars(blanks)
+// Returns the text's first word, and all that follows the gap after it. A gap is blanks and tabs,
+// with at most one comma among them.
+internal inline fn cut_at_gap(text: [u8]) -> ([u8], [u8]) {
+  end = text.find_in(separators) else text.size
+  rest = text[end..].trim_start_chars(blanks)
+  (text[..end], (rest.strip_prefix(",") else rest).trim_start_chars(blanks))
 }
 
 // Whether the text is the record's address, a gap and its byte count, with nothing left over.

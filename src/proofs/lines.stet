@@ -31,6 +31,16 @@ proof fn listing_has_no_marks(text: [u8]) {
   }
 }
 
+internal proof fn record_is_cut_at_its_gap(text: [u8]) {
+  spec parts = cut_at_gap(text)
+  claim every end: Size, start: Size, record: Record {
+    if splits_into(text, end, start, record) { parts.0 == text[..end] and parts.1 == text[start..] }
+  } by {
+    address_has_no_marks(text[..end])
+    gap_is_skipped(text[end..], start - end)
+  }
+}
+
 proof fn gap_is_skipped(text: [u8], size: Int) {
   require 0 <= size <= text.size, is_gap(text[..size])
   require size == text.size or not separators.has(text[size])
