@@ -32,7 +32,7 @@ pub fn Header.passes_over(edit self, line: [u8]) -> Bool {
     :absent => false
     :found(names) => without_cr(line) == names
     :awaited => {
-      if lines.content_of(line) is none { return false }
+      if lines.content_of(line) is :blank { return false }
       names = without_cr(line)
       self = if lines.could_be_names(names) { :found(copy names) } else { :absent }
       self is :found(_)

@@ -33,9 +33,11 @@ pub fn parse_prefix(line: [u8]) -> Prefix? fails BadLine {
   claim succeeds == (is_blank(line) or (is_prefix_text(written) and not hides_a_line(line)))
   claim if succeeds and result is some(found) { found.is_spelled(written) }
 
-  text = try content_of(line)
-  prefix = Prefix.parse(text) else fail BadLine.bad_prefix
-  prefix
+  match content_of(line) {
+    :blank => none
+    :text(text) => some(Prefix.parse(text) else fail BadLine.bad_prefix)
+    :hidden_line => fail BadLine.bad_prefix
+  }
 }
 
 // Reads a line such as "10.1.0.0/16 acme" or "10.0.0.0/8". Returns none if it's blank.
@@ -56,9 +58,13 @@ pub fn parse_listing(line: [u8]) -> Listing? fails BadLine {
     }
   }
 
-  text = try content_of(line)
-  proof listing_has_no_marks(text)
-  read_listing(text)
+  proof listing_has_no_line_end(written)
+  match content_of(line) {
+    :blank => none
+    :text(text) => read_listing(text)
+    :hidden_line if Prefix.parse(cut_at_gap(line).0) is none => fail BadLine.bad_prefix
+    :hidden_line => fail BadLine.bad_name
+  }
 }
 
 fn read_listing(text: [u8]) -> Listing fails BadLine {
@@ -71,7 +77,7 @@ fn read_listing(text: [u8]) -> Listing fails BadLine {
   prove every end: Size, start: Size, listing: Listing {
     if is_listing_at(text, end, start, listing) { first == text[..end] and rest == text[start..] }
   } by {
-    prefix_has_no_marks(text[..end])
+    prefix_has_no_separator_or_line_end(text[..end])
     gap_is_skipped(text[end..], start - end)
   }
 
@@ -130,9 +136,12 @@ pub fn parse_record(line: [u8]) -> Record? fails BadLine {
     if is_record_text(written, record) and not hides_a_line(line) { succeeds and result == record }
   }
 
-  text = try content_of(line)
-  proof if text.has('#') { record_has_no_hash(text) }
-  read_record(text)
+  match content_of(line) {
+    :blank => none
+    :text(text) => read_record(text)
+    :hidden_line if Address.parse(cut_at_gap(line).0) is none => fail BadLine.bad_address
+    :hidden_line => fail BadLine.bad_count
+  }
 }
 
 fn read_record(text: [u8]) -> Record fails BadLine {
@@ -289,26 +298,28 @@ pub spec fn is_blank(line: [u8]) -> Bool {
   not hides_a_line(line) and every c in uncommented(line) { c.is_space() }
 }
 
-// Returns a line without its comment and the space around it, or none if nothing is left.
-internal fn content_of(line: [u8]) -> [u8]? {
-  claim (result is none) == is_blank(line)
-  claim if result is some(text) {
-    if hides_a_line(line) { text.has('#') } else { text == uncommented(line).trim() }
-  }
+// Several lines arrive as one if they end in a bare CR, or if a caller didn't split them. A comment
+// on the first would then hide the rest, so the parsers refuse it. They blame its first word if
+// that's bad, and otherwise what follows that word.
+internal type Content =
+  | blank        // There's only space, and perhaps a comment.
+  | text([u8])   // This is the line without its comment and the space around it.
+  | hidden_line  // The comment has a line end in it, with more than space after that.
 
+internal fn content_of(line: [u8]) -> Content {
+  claim (result is :blank) == is_blank(line)
+  claim (result is :hidden_line) == hides_a_line(line)
+  claim if result is :text(text) { text == uncommented(line).trim() }
   claim if has_a_later_entry(line) {
-    result is some(text) and (text.has('#') or text.has('\r') or text.has('\n'))
+    result is :hidden_line or (result is :text(text) and (text.has('\r') or text.has('\n')))
   } by {
     later_entry_shows(line)
   }
 
   (before, comment) = cut_comment(line)
-
-  // Several lines arrive as one if they end in a bare CR, or if a caller didn't split them. Keeping
-  // such a comment has them refused, where dropping it would silently drop the lines after it.
-  hides_lines = comment.trim_end().find_in(line_ends) is not none
-  content = if hides_lines { line } else { before.trim() }
-  if content.is_empty() { none } else { content }
+  if comment.trim_end().find_in(line_ends) is not none { return :hidden_line }
+  text = before.trim()
+  if text.is_empty() { :blank } else { :text(text) }
 }
 
 // Returns what comes before the line's comment, and then the comment with its #, if there is one.

@@ -33,6 +33,11 @@ test "a comment can't hide lines that end in a bare CR" {
   expect parse_prefix("# blocks\r10.0.0.0/8") fails :bad_prefix
 }
 
+test "a line whose comment hides another is refused for its first word, if that's bad" {
+  expect parse_record("{each(" 10.0.0.1", "10.0.0")} 5 # a\rb") fails :bad_address
+  expect parse_listing("{each(" 10.0.0.0/8", "10.1.0.0/8")} acme # a\rb") fails :bad_prefix
+}
+
 test "no line causes a panic" (line: List<u8>) {
   _ = parse_record(line) catch _ { none }
   _ = parse_prefix(line) catch _ { none }

@@ -1,11 +1,10 @@
-// Why a line that's kept with its comment is always refused, and any other can be read only one
-// way.
+// Why a line can be read only one way, and several that arrive as one are refused.
 
 part of lines
 
-proof fn address_has_no_marks(text: [u8]) {
+proof fn address_has_no_separator(text: [u8]) {
   claim if addr.parse_spec(text) is not none {
-    every c in text { c != '#' and not separators.has(c) }
+    every c in text { not separators.has(c) }
   }
 }
 
@@ -13,20 +12,14 @@ proof fn address_has_a_dot_or_colon(text: [u8]) {
   claim if addr.parse_spec(text) is not none { text.has('.') or text.has(':') }
 }
 
-proof fn record_has_no_hash(text: [u8]) {
-  require text.has('#')
-
-  claim every record: Record { not is_record_text(text, record) }
-}
-
-proof fn prefix_has_no_marks(text: [u8]) {
+proof fn prefix_has_no_separator_or_line_end(text: [u8]) {
   claim if is_prefix_text(text) {
-    every c in text { c != '#' and not separators.has(c) and not line_ends.has(c) }
+    every c in text { not separators.has(c) and not line_ends.has(c) }
   }
 }
 
-proof fn listing_has_no_marks(text: [u8]) {
-  claim if text.has('#') or text.has('\r') or text.has('\n') {
+proof fn listing_has_no_line_end(text: [u8]) {
+  claim if text.has('\r') or text.has('\n') {
     every listing: Listing { not is_listing_text(text, listing) }
   }
 }
@@ -36,7 +29,7 @@ internal proof fn record_is_cut_at_its_gap(text: [u8]) {
   claim every end: Size, start: Size, record: Record {
     if splits_into(text, end, start, record) { parts.0 == text[..end] and parts.1 == text[start..] }
   } by {
-    address_has_no_marks(text[..end])
+    address_has_no_separator(text[..end])
     gap_is_skipped(text[end..], start - end)
   }
 }
