@@ -19,8 +19,7 @@ pub table BadLine | message: Str {
 
 const blanks = ascii_set(" \t")
 const separators = ascii_set(" \t,")
-const line_ends = ascii_set("\r\n")
-const run_bytes = ascii_set_where(c => c.is_letter() or c.is_digit() or c is '.' | ':')
+internal const line_ends = ascii_set("\r\n")
 
 // Reads a line such as "10.0.0.0/8", which can't have a name. Returns none if it's blank.
 pub fn parse_prefix(line: [u8]) -> Prefix? fails BadLine {
@@ -158,78 +157,6 @@ fn read_record(text: [u8]) -> Record fails BadLine {
   Record { address, bytes: ByteCount(bytes) }
 }
 
-// Whether a line could be column names. A record can't, even a bad one, and nor can several lines
-// that end in a bare CR, since passing over those would lose their bytes.
-internal fn could_be_names(line: [u8]) -> Bool {
-  claim if result { not holds_an_address(line) }
-  claim if result {
-    every record: Record { not is_record_text(uncommented(line).trim(), record) }
-  }
-
-  (before, _) = cut_comment(line)
-  text = before.trim()
-  if text.is_empty() or line.trim().find_in(line_ends) is not none { return false }
-  not has_address_run(before) and not looks_like_a_record(text)
-}
-
-// Whether the text is a word with a . or a : in it and then a count of any length. A record is,
-// even if its address is mistyped.
-fn looks_like_a_record(text: [u8]) -> Bool {
-  claim every record: Record {
-    if is_record_text(text, record) { result }
-  }
-
-  (first, rest) = cut_at_gap(text)
-  proof record_is_cut_at_its_gap(text)
-  proof address_has_a_dot_or_colon(first)
-
-  // A count that was cut short may have run into the next export's comment.
-  (count, _) = rest.cut('#')
-  (first.has('.') or first.has(':')) and not count.is_empty() and count.all(c => c.is_digit())
-}
-
-fn has_address_run(text: [u8]) -> Bool {
-  claim result == has_an_address(text)
-
-  var start = 0
-  while start < text.size {
-    decreases text.size - start
-    invariant start == 0 or start > text.size or not is_run_byte(text[start - 1])
-    invariant every from: Size, to: Size {
-      if from < start { not is_address_at(text, from, to) }
-    }
-
-    end = text.skip(start, run_bytes)
-    if start < end and Address.parse(text[start..end]) is not none {
-      prove is_address_at(text, start, end)
-      return true
-    }
-
-    start = end + 1
-  }
-
-  false
-}
-
-// Whether, outside the comment, some whole run of ASCII letters, digits, . and : is an address.
-pub spec fn holds_an_address(line: [u8]) -> Bool { has_an_address(uncommented(line)) }
-
-pub spec fn has_an_address(text: [u8]) -> Bool {
-  any end in 0..=text.size {
-    any start in 0..end { is_address_at(text, start, end) }
-  }
-}
-
-pub spec fn is_address_at(text: [u8], start: Int, end: Int) -> Bool {
-  0 <= start < end <= text.size
-    and addr.parse_spec(text[start..end]) is not none
-    and (every at in start..end { is_run_byte(text[at]) })
-    and (start == 0 or not is_run_byte(text[start - 1]))
-    and (end == text.size or not is_run_byte(text[end]))
-}
-
-pub spec fn is_run_byte(c: u8) -> Bool { c is 'a'..='z' | 'A'..='Z' | '0'..='9' | '.' | ':' }
-
 // Returns the text's first word, and all that follows the gap after it. A gap is blanks and tabs,
 // with at most one comma among them.
 internal inline fn cut_at_gap(text: [u8]) -> ([u8], [u8]) {
@@ -323,7 +250,7 @@ internal fn content_of(line: [u8]) -> Content {
 }
 
 // Returns what comes before the line's comment, and then the comment with its #, if there is one.
-inline fn cut_comment(line: [u8]) -> ([u8], [u8]) {
+internal inline fn cut_comment(line: [u8]) -> ([u8], [u8]) {
   claim result.0 == uncommented(line) and result.1 == line[result.0.size..]
 
   var at = line.find_or_end('#')

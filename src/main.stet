@@ -189,7 +189,7 @@ fn count_unless_header(edit tally: Tally, edit header: Header, line: [u8]) {
   }
 
   // A line that holds an address is counted or refused, and never passed over.
-  claim if succeeds and lines.holds_an_address(line) {
+  claim if succeeds and headers.holds_an_address(line) {
     tally.records().size == (old tally).records().size + 1
   }
 

@@ -8,10 +8,6 @@ proof fn address_has_no_separator(text: [u8]) {
   }
 }
 
-proof fn address_has_a_dot_or_colon(text: [u8]) {
-  claim if addr.parse_spec(text) is not none { text.has('.') or text.has(':') }
-}
-
 proof fn prefix_has_no_separator_or_line_end(text: [u8]) {
   claim if is_prefix_text(text) {
     every c in text { not separators.has(c) and not line_ends.has(c) }
