@@ -1,4 +1,4 @@
-// The flow-rollup command. It's the only module that reads files or prints.
+// The flow-rollup command. It's the only module that opens files or prints.
 
 must be proved
 must terminate
@@ -14,7 +14,7 @@ import ./lines
 import ./outline { Trim }
 import ./prefixes { Prefix }
 import ./rollups { Tally }
-import ./traffic
+import ./splitting { BadInput, read_lines }
 
 // Prints a trimmed tree of the bytes that each prefix carried, or a bill.
 data Options {
@@ -42,8 +42,6 @@ Options is cli.Cli {
   bill as "--bill KIND"
 }
 
-type BadInput { message: Text }
-
 fn main() -> u8 {
   // No tree or bill is printed unless all the input was counted. Once it has begun to read, it
   // exits with 0 only if one was printed.
@@ -60,7 +58,7 @@ fn main() -> u8 {
   options = cli.read<Options>("flow-rollup") catch e { return cli.report(e) }
   tally = load(options) catch e {
     return match e {
-      BadInput(bad) => io.report(1, "flow-rollup: {system.unquoted_line(bad.message)}")
+      BadInput(bad) => io.report(1, "flow-rollup: {system.unquoted_line("{bad}")}")
       Clash(clash) => io.report(1, "flow-rollup: {system.unquoted_line("{clash}")}")
       NotListed(missing) => io.report(
         1,
@@ -214,75 +212,4 @@ fn count_line(edit tally: Tally, line: [u8]) {
   }
 
   if lines.parse_record(line) is some(record) { tally.add_record(record) }
-}
-
-// Hands on each line that ends in LF. The CR of a CR LF is left on, since src/lines.stet takes it
-// for space. Stops at the first line that's refused or has no end, and says where it is.
-fn read_lines(
-  take input: io.Reader,
-  handle: fn([u8]) fails lines.BadLine | Clash | traffic.TooManyBytes,
-) {
-  proved require input.position() == 0 and input.end == system.no_limit
-
-  // Input that stops partway through a line is never accepted.
-  claim never uses files except [files.read]
-  claim every contents: List<u8> {
-    if succeeds and io.holds(input.name, contents) { is_whole(contents) }
-  }
-
-  name = copy input.name
-  var line_number = 1
-  while find_line_end(edit input) is some(end) {
-    decreases Size.largest() - input.position()
-    invariant input.name == name and input.end == system.no_limit
-    invariant (line_number == 1) == (input.position() == 0) and line_number >= 1
-    invariant every contents: List<u8> {
-      if io.holds(name, contents) and input.position() > 0 {
-        contents.get(input.position() - 1) == '\n'
-      }
-    }
-
-    handle(unmarked(input.buffered()[..end])) catch e {
-      reason: Text = match e {
-        lines.BadLine(bad) => bad.message
-        Clash(clash) => "{clash}"
-        traffic.TooManyBytes(_) => "the total is over 2^63 - 1 bytes"
-      }
-
-      fail BadInput { message: "{name}:{line_number}: {reason}" }
-    }
-
-    input.skip(end + 1)
-    line_number += 1
-  }
-
-  // A mark with nothing after it was cut short too, unless it's the whole input.
-  rest = if line_number == 1 { unmarked(input.buffered()) } else { input.buffered() }
-  if not rest.is_empty() {
-    reason = "the last line has no line end, so the input may be cut short"
-    fail BadInput { message: "{name}:{line_number}: {reason}" }
-  }
-}
-
-// Reads until an LF is buffered, and returns where it is, or none if the input ends first.
-fn find_line_end(edit input: io.Reader) -> Size? {
-  claim input.position() == (old input).position()
-
-  var searched = 0
-  while input.fill(searched + 1) > searched {
-    decreases Size.largest() - searched
-
-    if input.buffered()[searched..].find('\n') is some(at) { return searched + at }
-    searched = input.buffered().size
-  }
-
-  none
-}
-
-// Drops one byte order mark from the start of a line. Joined files may each have begun with one.
-fn unmarked(line: [u8]) -> [u8] { line.strip_prefix("\u{feff}") else line }
-
-// Whether an input is empty, has only a byte order mark, or ends in LF.
-spec fn is_whole(contents: [u8]) -> Bool {
-  contents.is_empty() or contents == [0xef, 0xbb, 0xbf] or contents.last() == '\n'
 }
