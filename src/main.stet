@@ -108,7 +108,7 @@ fn load(options: Options) -> Tally {
   var tally = Tally.new()
   var header: Header = if options.header { :awaited } else { :absent }
   read_lines(io.reader_or_stdin(options.records?.path()), line => {
-    count_unless_header(edit tally, edit header, line)
+    count_line(edit tally, edit header, line)
   })
 
   if bad_withdrawal is some(e) { fail e }
@@ -177,7 +177,7 @@ fn list_line(edit list: PrefixList, line: [u8]) {
   if lines.parse_listing(line) is some(listing) { list.add(listing) }
 }
 
-fn count_unless_header(edit tally: Tally, edit header: Header, line: [u8]) {
+fn count_line(edit tally: Tally, edit header: Header, line: [u8]) {
   // Whatever the header is, a good record is counted once, and nothing else is.
   claim if lines.parse_record(line) returns some(record) {
     fails == ((old tally).total() + record.bytes > Int.max_value())
@@ -192,24 +192,10 @@ fn count_unless_header(edit tally: Tally, edit header: Header, line: [u8]) {
   }
 
   // A line that's no record is refused just when it's neither blank nor the header.
+  claim if lines.parse_record(line) returns none { succeeds }
   claim if lines.parse_record(line) fails { succeeds == header.matches(line) }
   claim if old header is not :awaited { header == old header }
 
-  if not header.passes_over(line) { count_line(edit tally, line) }
-}
-
-fn count_line(edit tally: Tally, line: [u8]) {
-  // A record is counted once, and only a blank line is passed over.
-  claim if succeeds {
-    tally.records()
-      == (old tally).records()
-        + if lines.parse_record(line) is some(record) { [record] } else { [] }
-  }
-
-  // A good line is refused only if the total wouldn't fit.
-  claim if lines.parse_record(line) returns parsed {
-    fails == (parsed is some(record) and (old tally).total() + record.bytes > Int.max_value())
-  }
-
+  if header.passes_over(line) { return }
   if lines.parse_record(line) is some(record) { tally.add_record(record) }
 }
