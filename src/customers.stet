@@ -56,10 +56,8 @@ pub Clash is Shown {
   fn text(self) -> Text { "{@prefix} is given to both {@earlier} and {@later}" }
 }
 
-pub data NotListed { prefix: Prefix }
-
-// Gathers the lines of a list, so that a clash is found at its own line, and a Tally can still take
-// them all at once.
+// A list of prefixes and their names, with no records. It's built and edited here, so that a clash
+// is found at its own line, and a Tally can still take the finished list all at once.
 pub type PrefixList { pub readonly prefixes: List<Prefix>, pub readonly names: Map<Prefix, Name> }
   claim every prefix, _ in @names { @prefixes.has(prefix) }
 
@@ -82,39 +80,17 @@ pub fn PrefixList.add(edit self, listing: Listing) fails Clash {
   @prefixes.push(listing.prefix)
 }
 
-// Takes some prefixes off the list, and forgets their names. It fails with NotListed at the first
-// that isn't there or has just been withdrawn, and then nothing changes.
-internal fn PrefixList.withdraw(edit self, withdrawn: [Prefix]) fails NotListed {
+// Takes some prefixes off the list, and forgets their names. This is for the command, and
+// src/changes.stet says why that doesn't use `Tally.withdraw`.
+internal fn PrefixList.withdraw(edit self, withdrawn: [Prefix]) {
   spec before = old self
-  claim succeeds == every at, prefix in withdrawn {
-    before.prefixes.has(prefix) and not withdrawn[..at].has(prefix)
-  }
-
-  claim if fails { identical(self, before) }
   claim every prefix: Prefix {
-    if succeeds {
-      @prefixes.has(prefix) == (before.prefixes.has(prefix) and not withdrawn.has(prefix))
-        and @names.get(prefix)
-          == if withdrawn.has(prefix) { none } else { before.names.get(prefix) }
-    }
+    @prefixes.has(prefix) == (before.prefixes.has(prefix) and not withdrawn.has(prefix))
+      and @names.get(prefix) == if withdrawn.has(prefix) { none } else { before.names.get(prefix) }
   }
 
   if withdrawn.is_empty() { return }
   gone = Set.of(withdrawn)
-  var left = Set.of(@prefixes.filter(prefix => gone.has(prefix)))
-  for at, prefix in withdrawn {
-    invariant every other: Prefix {
-      left.has(other)
-        == (@prefixes.has(other) and gone.has(other) and not withdrawn[..at].has(other))
-    }
-
-    invariant every done in 0..at {
-      before.prefixes.has(withdrawn[done]) and not withdrawn[..done].has(withdrawn[done])
-    }
-
-    if not left.swap_remove(prefix) { fail NotListed { prefix } }
-  }
-
   @prefixes.retain(prefix => not gone.has(prefix))
   for at, prefix in withdrawn {
     invariant every other: Prefix {

@@ -8,12 +8,13 @@ import cli
 import io
 import system
 import ./bills
-import ./customers { Clash, Listing, NotListed, PrefixList }
+import ./changes
+import ./customers { Clash, Listing, PrefixList }
 import ./headers { Header }
 import ./lines
 import ./outline { Trim }
 import ./prefixes { Prefix }
-import ./rollups { Tally }
+import ./rollups { NotListed, Tally }
 import ./splitting { BadInput, read_lines }
 
 // Prints a trimmed tree of the bytes that each prefix carried, or a bill.
@@ -90,7 +91,6 @@ fn load(options: Options) -> Tally {
       and Tally.add_list never failed
       and lines.parse_record never failed
       and Tally.add_record never failed
-      and PrefixList.withdraw never failed
       and io.Reader.fill never failed
       and read_lines never failed
       and read_lines.calls.size == 2
@@ -98,65 +98,27 @@ fn load(options: Options) -> Tally {
 
   var list = PrefixList.new()
   read_lines(io.reader(options.list.path()), line => list_line(edit list, line))
+  if changes.find_bad_withdrawal(list, options.withdraw) is some(prefix) {
+    _ = read_records(options)  // Any trouble in the records is reported first.
+    fail NotListed { prefix }
+  }
 
-  // A bad withdrawal is the last trouble to be reported, after any in the records.
-  var bad_withdrawal: NotListed? = none
-  change_list(edit list, options.withdraw, options.add) catch NotListed(e) { bad_withdrawal = e }
-  prove if bad_withdrawal is none { PrefixList.withdraw never failed }
-  prove PrefixList.add never failed
+  changes.change_list(edit list, options.withdraw, options.add)
 
+  // With the records in first, each address walks the trie once, however many records it has.
+  var tally = read_records(options)
+  tally.add_list(list)
+  tally
+}
+
+fn read_records(options: Options) -> Tally {
   var tally = Tally.new()
   var header: Header = if options.header { :awaited } else { :absent }
   read_lines(io.reader_or_stdin(options.records?.path()), line => {
     count_line(edit tally, edit header, line)
   })
 
-  if bad_withdrawal is some(e) { fail e }
-
-  // With the records in first, each address walks the trie once, however many records it has.
-  tally.add_list(list)
   tally
-}
-
-fn change_list(edit list: PrefixList, withdrawn: [Prefix], added: [Listing]) {
-  // The list has just the prefixes and the names that weren't withdrawn, and those that were added.
-  spec before = old list
-  claim every prefix: Prefix {
-    if succeeds {
-      list.prefixes.has(prefix)
-        == ((before.prefixes.has(prefix) and not withdrawn.has(prefix))
-          or any listing in added { listing.prefix == prefix })
-    }
-  }
-
-  claim every prefix: Prefix, name: customers.Name {
-    if succeeds {
-      (list.names.get(prefix) == name)
-        == ((before.names.get(prefix) == name and not withdrawn.has(prefix))
-          or added.has(Listing { prefix, name }))
-    }
-  }
-
-  // Only what was listed to begin with can be withdrawn.
-  claim if succeeds {
-    every prefix in withdrawn { before.prefixes.has(prefix) }
-  }
-
-  list.withdraw(withdrawn)
-  spec kept = list
-  for at, listing in added {
-    invariant every prefix: Prefix {
-      list.prefixes.has(prefix)
-        == (kept.prefixes.has(prefix) or any earlier in added[..at] { earlier.prefix == prefix })
-    }
-
-    invariant every prefix: Prefix, name: customers.Name {
-      (list.names.get(prefix) == name)
-        == (kept.names.get(prefix) == name or added[..at].has(Listing { prefix, name }))
-    }
-
-    list.add(listing)
-  }
 }
 
 fn list_line(edit list: PrefixList, line: [u8]) {

@@ -15,7 +15,7 @@ import ./trie { Trie, are_in_order, are_sorted, is_inside }
 // A listed prefix, and its rollup in `bytes`.
 pub type Subtotal = trie.Subtotal
 
-pub type NotListed = customers.NotListed
+pub data NotListed { prefix: Prefix }
 
 // A list of prefixes, and the records that have been counted. They may be added in any order.
 pub type Tally { traffic: Traffic, listed: Trie, names: Map<Prefix, Name> }
