@@ -1,4 +1,4 @@
-// The flow-rollup command. It's the only module that opens files or prints.
+// The flow-rollup command. It has the options, and is the only module that prints.
 
 must be proved
 must terminate
@@ -10,7 +10,7 @@ import system
 import ./bills
 import ./changes
 import ./customers { Clash, Listing, PrefixList }
-import ./headers { Header }
+import ./inputs
 import ./lines
 import ./outline { Trim }
 import ./prefixes { Prefix }
@@ -83,6 +83,7 @@ fn main() -> u8 {
   0
 }
 
+// Reads both inputs, and applies --withdraw and --add.
 fn load(options: Options) -> Tally {
   // No refusal is passed over, and both inputs are read to their ends.
   claim if succeeds {
@@ -96,68 +97,17 @@ fn load(options: Options) -> Tally {
       and read_lines.calls.size == 2
   }
 
-  var list = PrefixList.new()
-  read_lines(io.reader(options.list.path()), line => list_line(edit list, line))
+  var list = inputs.read_list(options.list.path())
   if changes.find_bad_withdrawal(list, options.withdraw) is some(prefix) {
-    _ = read_records(options)  // Any trouble in the records is reported first.
+    // Any trouble in the records is reported first.
+    _ = inputs.read_records(options.records?.path(), options.header)
     fail NotListed { prefix }
   }
 
   changes.change_list(edit list, options.withdraw, options.add)
 
   // With the records in first, each address walks the trie once, however many records it has.
-  var tally = read_records(options)
+  var tally = inputs.read_records(options.records?.path(), options.header)
   tally.add_list(list)
   tally
-}
-
-fn read_records(options: Options) -> Tally {
-  var tally = Tally.new()
-  var header: Header = if options.header { :awaited } else { :absent }
-  read_lines(io.reader_or_stdin(options.records?.path()), line => {
-    count_line(edit tally, edit header, line)
-  })
-
-  tally
-}
-
-fn list_line(edit list: PrefixList, line: [u8]) {
-  // A prefix is listed with its name, and only a blank line is passed over.
-  claim if succeeds {
-    if lines.parse_listing(line) is some(listing) {
-      list.is_extension(old list, listing)
-    } else {
-      identical(list, old list)
-    }
-  }
-
-  // A good line is refused only if its prefix has another name.
-  claim if lines.parse_listing(line) returns parsed {
-    fails == (parsed is some(listing) and (old list).clashes_with(listing))
-  }
-
-  if lines.parse_listing(line) is some(listing) { list.add(listing) }
-}
-
-fn count_line(edit tally: Tally, edit header: Header, line: [u8]) {
-  // Whatever the header is, a good record is counted once, and nothing else is.
-  claim if lines.parse_record(line) returns some(record) {
-    fails == ((old tally).total() + record.bytes > Int.max_value())
-      and if succeeds { tally.records() == (old tally).records() + [record] }
-  } else {
-    identical(tally, old tally)
-  }
-
-  // A line that holds an address is counted or refused, and never passed over.
-  claim if succeeds and headers.holds_an_address(line) {
-    tally.records().size == (old tally).records().size + 1
-  }
-
-  // A line that's no record is refused just when it's neither blank nor the header.
-  claim if lines.parse_record(line) returns none { succeeds }
-  claim if lines.parse_record(line) fails { succeeds == header.matches(line) }
-  claim if old header is not :awaited { header == old header }
-
-  if header.passes_over(line) { return }
-  if lines.parse_record(line) is some(record) { tally.add_record(record) }
 }
