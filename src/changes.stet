@@ -4,9 +4,12 @@
 // a Tally gets it, for two reasons. It has to report a clash before it reads any record, and what
 // clashes depends on what was withdrawn. And a Tally visits every address each time that it's given
 // a list, so adding to it after the withdrawals would visit them all again.
+//
+// `both_ways_agree` proves that the bytes end up where `Tally.withdraw` would have moved them.
 
 import ./customers { Listing, Name, PrefixList }
 import ./prefixes { Prefix }
+import ./rollups { Tally }
 
 // Whether each of these is listed, and none comes twice.
 pub spec fn can_withdraw(list: PrefixList, withdrawn: [Prefix]) -> Bool {
@@ -80,4 +83,47 @@ pub fn change_list(edit list: PrefixList, withdrawn: [Prefix], added: [Listing])
 
     list.add(listing)
   }
+}
+
+// Withdrawing from the list, as the command does, gives the same Tally as withdrawing from the
+// Tally. So the claims of `Tally.withdraw` on where the bytes move hold for the command too. This
+// is only proved, and nothing calls it.
+pub fn both_ways_agree(counted: Tally, list: PrefixList, withdrawn: [Prefix]) -> ProofOnly<Bool> {
+  proved require can_withdraw(list, withdrawn)
+  proved require every prefix: Prefix { not counted.lists(prefix) }
+  claim succeeds and result
+
+  var shorter = copy list, by_command = copy counted
+  change_list(edit shorter, withdrawn, [])
+  by_command.add_list(shorter)
+
+  var by_library = copy counted
+  by_library.add_list(list)
+  for at, gone in withdrawn {
+    invariant by_library.records() == counted.records()
+    invariant every prefix: Prefix {
+      by_library.lists(prefix) == (list.prefixes.has(prefix) and not withdrawn[..at].has(prefix))
+        and by_library.named(prefix)
+          == if withdrawn[..at].has(prefix) { none } else { list.names.get(prefix) }
+    }
+
+    by_library.withdraw(gone)
+  }
+
+  prove every owner: Prefix? {
+    by_command.bytes_owned_by(owner) == by_library.bytes_owned_by(owner)
+  } by {
+    rollups.same_owned_bytes(by_command, by_library, owner)
+  }
+
+  proof_only(are_alike(by_command, by_library))
+}
+
+// Whether they have the same records, prefixes and names, and put every byte in the same place.
+pub spec fn are_alike(a: Tally, b: Tally) -> Bool {
+  a.records() == b.records()
+    and (every prefix: Prefix {
+      a.lists(prefix) == b.lists(prefix) and a.named(prefix) == b.named(prefix)
+    })
+    and every owner: Prefix? { a.bytes_owned_by(owner) == b.bytes_owned_by(owner) }
 }

@@ -122,6 +122,7 @@ fn count_traffic(seen: Traffic, added: [Prefix]) -> Trie {
 }
 
 // Takes a prefix off the list, and forgets its name. It fails with NotListed if it isn't there.
+// The command withdraws before it has a Tally, which src/changes.stet proves comes to the same.
 pub fn Tally.withdraw(edit self, prefix: Prefix) fails NotListed {
   claim never panics except ["deep recursion"]
 
