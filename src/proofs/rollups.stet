@@ -1,4 +1,4 @@
-// The lemmas behind the claims in rollups.stet and laws.stet.
+// The lemmas behind the claims in rollups.stet and its other parts.
 
 part of rollups
 
