@@ -9,16 +9,9 @@ pub fn Tally.heaviest_children(self, parent: Prefix?, limit: Size) -> List<Subto
   spec all = @children(parent)
   claim result.size == min(limit, all.size)
   claim every child in result { all.has(child) }
-  claim every later in 0..result.size {
-    every earlier in 0..later { result[earlier] != result[later] }
-  }
 
-  claim every at in 1..result.size { result[at - 1].bytes >= result[at].bytes }
-  claim every child in all {
-    result.has(child) or every kept in result { kept.bytes >= child.bytes }
-  }
-
-  // A tie goes to the lower address, both in the order and in which are left out.
+  // They're in order of rank, so each appears once, and one is left out only if `limit` others
+  // outrank it.
   claim result.strictly_sorted(child_outranks)
   claim every child in all { is_kept_or_beaten(result, limit, child, child_outranks) }
 
@@ -36,6 +29,7 @@ pub fn Tally.heaviest_children(self, parent: Prefix?, limit: Size) -> List<Subto
   ranked
 }
 
+// The heavier comes first, and a tie goes to the lower address.
 pub spec fn child_outranks(a: Subtotal, b: Subtotal) -> Bool {
   a.bytes > b.bytes or (a.bytes == b.bytes and a.prefix.precedes(b.prefix))
 }
