@@ -65,7 +65,7 @@ pub spec fn has_row(rows: [BlockRow], prefix: Prefix) -> Bool {
 }
 
 pub spec fn row_precedes(a: BlockRow, b: BlockRow) -> Bool {
-  if a.customer == b.customer { return a.prefix.sorts_before(b.prefix) }
+  if a.customer == b.customer { return a.prefix.starts_before_or_surrounds(b.prefix) }
   a.customer is some(first) and if b.customer is some(second) { first < second } else { true }
 }
 

@@ -87,7 +87,11 @@ pub proof fn same_input_same_children(a: Tally, b: Tally, parent: Prefix?, limit
   // Each has all of the other's children, and both keep them in order of address.
   children_carry_over(a, b, parent, a.children(parent), b.children(parent))
   children_carry_over(b, a, parent, b.children(parent), a.children(parent))
-  same_members_sorted(a.children(parent), b.children(parent), (x, y) => x.prefix.precedes(y.prefix))
+  same_members_sorted(
+    a.children(parent),
+    b.children(parent),
+    (x, y) => x.prefix.ends_before(y.prefix),
+  )
 }
 
 // And for where each address's bytes go, and the list of the addresses that go nowhere.

@@ -97,7 +97,7 @@ pub spec fn Tally.is_nearest_ancestor(self, ancestor: Prefix?, prefix: Prefix) -
 pub fn Tally.prefixes(self) -> List<Prefix> {
   claim never panics except ["deep recursion"]
   claim every prefix: Prefix { result.has(prefix) == @lists(prefix) }
-  claim are_sorted(result)
+  claim are_sorted_by_start(result)
 
   @listed.prefixes()
 }

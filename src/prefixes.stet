@@ -164,12 +164,12 @@ pub inline fn Prefix.overlaps(self, other: Prefix) -> Bool {
 }
 
 // Whether this prefix ends before `other` starts. IPv4 comes before IPv6.
-pub spec fn Prefix.precedes(self, other: Prefix) -> Bool {
+pub spec fn Prefix.ends_before(self, other: Prefix) -> Bool {
   if @family == other.family { @last < other.first } else { @family == :v4 }
 }
 
 // Whether this prefix starts before `other`, or starts with it and is shorter. IPv4 comes first.
-pub spec fn Prefix.sorts_before(self, other: Prefix) -> Bool {
+pub spec fn Prefix.starts_before_or_surrounds(self, other: Prefix) -> Bool {
   if @family != other.family { return @family == :v4 }
   @first < other.first or (@first == other.first and @length < other.length)
 }

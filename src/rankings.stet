@@ -31,7 +31,7 @@ pub fn Tally.heaviest_children(self, parent: Prefix?, limit: Size) -> List<Subto
 
 // The heavier comes first, and a tie goes to the lower address.
 pub spec fn child_outranks(a: Subtotal, b: Subtotal) -> Bool {
-  a.bytes > b.bytes or (a.bytes == b.bytes and a.prefix.precedes(b.prefix))
+  a.bytes > b.bytes or (a.bytes == b.bytes and a.prefix.ends_before(b.prefix))
 }
 
 // Whether an item is in a ranking, or else the ranking is full of items that outrank it.

@@ -13,7 +13,7 @@ part listed, charges, rankings, laws, proofs/rollups
 import ./customers { Name, PrefixList }
 import ./prefixes { Address, Prefix }
 import ./traffic { Record, Traffic, has_address, record_bytes_at, record_bytes_in }
-import ./trie { Trie, are_in_order, are_sorted, is_inside }
+import ./trie { Trie, are_sorted_and_disjoint, are_sorted_by_start, is_inside }
 
 // A listed prefix, and its rollup in `bytes`.
 pub type Subtotal = trie.Subtotal
@@ -151,7 +151,7 @@ pub fn Tally.children(self, parent: Prefix?) -> List<Subtotal> {
     }
   }
 
-  claim are_in_order(result)
+  claim are_sorted_and_disjoint(result)
 
   @listed.outermost(parent)
 }

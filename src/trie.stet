@@ -92,9 +92,9 @@ pub fn Trie.find_smallest(self, address: Address) -> Prefix? {
 // Returns all the prefixes in order of address, with the shorter first at the same address.
 pub fn Trie.prefixes(self) -> List<Prefix> {
   claim every prefix: Prefix { result.has(prefix) == (@stored(prefix) is not none) }
-  claim are_sorted(result)
+  claim are_sorted_by_start(result)
 
-  proof join_sorted(@v4.prefixes(), @v6.prefixes())
+  proof join_by_start(@v4.prefixes(), @v6.prefixes())
   var found = List<Prefix>()
   @v4.push_prefixes(edit found)
   @v6.push_prefixes(edit found)
@@ -127,7 +127,7 @@ pub fn Trie.outermost(self, parent: Prefix?) -> List<Subtotal> {
     }
   }
 
-  claim are_in_order(result)
+  claim are_sorted_and_disjoint(result)
 
   var found = List<Subtotal>()
   @v4.push_outermost(parent, edit found)
@@ -141,15 +141,18 @@ pub inline fn is_inside(prefix: Prefix, parent: Prefix?) -> Bool {
 }
 
 // Whether each prefix ends before the next ones start, so that none overlap.
-pub spec fn are_in_order(subtotals: [Subtotal]) -> Bool {
+pub spec fn are_sorted_and_disjoint(subtotals: [Subtotal]) -> Bool {
   every later in 0..subtotals.size {
-    every earlier in 0..later { subtotals[earlier].prefix.precedes(subtotals[later].prefix) }
+    every earlier in 0..later {
+      subtotals[earlier].prefix.ends_before(subtotals[later].prefix)
+    }
   }
 }
 
-pub spec fn are_sorted(all: [Prefix]) -> Bool {
+// Whether they go by where they start, with the outer first at the same address. They may nest.
+pub spec fn are_sorted_by_start(all: [Prefix]) -> Bool {
   every later in 0..all.size {
-    every earlier in 0..later { all[earlier].sorts_before(all[later]) }
+    every earlier in 0..later { all[earlier].starts_before_or_surrounds(all[later]) }
   }
 }
 
@@ -307,17 +310,17 @@ spec fn Branch.prefixes(self) -> [Prefix] {
     if @stored(prefix) is not none { result.has(prefix) }
   }
 
-  claim are_sorted(result)
+  claim are_sorted_by_start(result)
 
   :node(node) = self else return []
   own = if node.bytes is none { [] } else { [node.prefix] }
   below = node.lower.prefixes() + node.upper.prefixes()
-  proof join_sorted(node.lower.prefixes(), node.upper.prefixes())
-  prove every inner in below { node.prefix.sorts_before(inner) } by {
+  proof join_by_start(node.lower.prefixes(), node.upper.prefixes())
+  prove every inner in below { node.prefix.starts_before_or_surrounds(inner) } by {
     prefixes.compare(node.prefix, inner)
   }
 
-  proof join_sorted(own, below)
+  proof join_by_start(own, below)
   own + below
 }
 
@@ -372,7 +375,7 @@ spec fn Branch.outermost(self, parent: Prefix?) -> [Subtotal] {
     }
   }
 
-  claim are_in_order(result)
+  claim are_sorted_and_disjoint(result)
 
   :node(node) = self else return []
   if parent is some(outer) and not outer.overlaps(node.prefix) { return [] }
@@ -380,7 +383,7 @@ spec fn Branch.outermost(self, parent: Prefix?) -> [Subtotal] {
     return [Subtotal { prefix: node.prefix, bytes }]
   }
 
-  proof join_in_order(node.lower.outermost(parent), node.upper.outermost(parent))
+  proof join_disjoint(node.lower.outermost(parent), node.upper.outermost(parent))
   node.lower.outermost(parent) + node.upper.outermost(parent)
 }
 
@@ -397,20 +400,20 @@ fn Branch.push_outermost(self, parent: Prefix?, edit found: List<Subtotal>) {
   node.upper.push_outermost(parent, edit found)
 }
 
-proof fn join_in_order(first: [Subtotal], second: [Subtotal]) {
-  require are_in_order(first), are_in_order(second)
+proof fn join_disjoint(first: [Subtotal], second: [Subtotal]) {
+  require are_sorted_and_disjoint(first), are_sorted_and_disjoint(second)
   require every a in first {
-    every b in second { a.prefix.precedes(b.prefix) }
+    every b in second { a.prefix.ends_before(b.prefix) }
   }
 
-  claim are_in_order(first + second)
+  claim are_sorted_and_disjoint(first + second)
 }
 
-proof fn join_sorted(first: [Prefix], second: [Prefix]) {
-  require are_sorted(first), are_sorted(second)
+proof fn join_by_start(first: [Prefix], second: [Prefix]) {
+  require are_sorted_by_start(first), are_sorted_by_start(second)
   require every a in first {
-    every b in second { a.sorts_before(b) }
+    every b in second { a.starts_before_or_surrounds(b) }
   }
 
-  claim are_sorted(first + second)
+  claim are_sorted_by_start(first + second)
 }

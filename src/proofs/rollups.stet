@@ -4,7 +4,7 @@ part of rollups
 
 // All that `Tally.children` claims of its result.
 spec fn are_children(tally: Tally, parent: Prefix?, children: [Subtotal]) -> Bool {
-  are_in_order(children)
+  are_sorted_and_disjoint(children)
     and (every child in children {
       tally.lists(child.prefix)
         and is_inside(child.prefix, parent)
@@ -69,7 +69,7 @@ spec fn bytes_if_in(record: Record, prefix: Prefix?) -> Int {
 }
 
 proof fn in_one_at_most(children: [Subtotal], record: Record) {
-  require are_in_order(children)
+  require are_sorted_and_disjoint(children)
 
   claim children.sum(child => bytes_if_in(record, child.prefix))
     == bytes_if_in_any(record, children)
