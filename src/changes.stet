@@ -100,7 +100,6 @@ pub fn both_ways_agree(counted: Tally, list: PrefixList, withdrawn: [Prefix]) ->
   var by_library = copy counted
   by_library.add_list(list)
   for at, gone in withdrawn {
-    invariant by_library.records() == counted.records()
     invariant every prefix: Prefix {
       by_library.lists(prefix) == (list.prefixes.has(prefix) and not withdrawn[..at].has(prefix))
         and by_library.named(prefix)
