@@ -27,7 +27,6 @@ None.
 ## Other rules
 
 ### The list
-- A bare address is a prefix of that one address.
 - A prefix that's listed twice counts once, and has a name if either line gives one.
 - Two names clash only on the same prefix, however it's spelled. They clash in the file even if the
   prefix is withdrawn, and also among the `--add`s. The message gives the prefix as the tree would
@@ -58,7 +57,8 @@ None.
   repeat a prefix with no children. Shares are of its first line.
 
 ### Which trouble is reported
-- The command names only the first trouble, in this order: in the list, a clash of an `--add`, and
-  then in the records. In either file, a bad line comes before a later one that has no end.
-- After a bad withdrawal nothing is added, so no `--add` clashes. The records are still read, and
-  trouble in them is reported in its place.
+- The command reports only the first trouble, and names its line if it has one. Trouble in the list
+  comes first, then a clash of an `--add`, and then trouble in the records. In either file, a bad line
+  comes before a later one that has no end.
+- A bad withdrawal is reported after any trouble in the records, but before a clash of an `--add`,
+  since nothing is added after one.

@@ -3,8 +3,7 @@
 # seconds, and would take many minutes if each of them visited every address.
 set -eu
 
-project=$(dirname "$0")/..
-. "$project/test/build_job.sh"
+. "$(dirname "$0")/project.sh"
 
 build_job analyst <<'END'
 import /src/lines

@@ -1,9 +1,8 @@
 #!/bin/sh
-# Runs README.md's billing job, which callers will copy.
+# Runs README.md's billing job from src/, as a caller who copies it will.
 set -eu
 
-project=$(dirname "$0")/..
-. "$project/test/build_job.sh"
+. "$(dirname "$0")/project.sh"
 
 # Its list gets each block a second time, one as it was and one in another spelling.
 sed -n '/^```stet$/,/^```$/{/^```/!p;}' "$project/README.md" |
